@@ -1,0 +1,26 @@
+// What someone standing outside the glass sees at one tick. The towers and the timeline are drawn
+// from scenes alone, and theories are judged by them, so nothing rests on what can't be seen.
+import ./policy { CarName }
+import ./schedule { Floor }
+
+pub data Cab { floor: Floor, is_open: Bool }
+
+pub type Place = absent | waiting | riding(CarName) | delivered
+
+// `places` has an item for each of the schedule's passengers, in the same order.
+pub data Scene { amber: Cab, jade: Cab, places: List<Place> }
+
+pub fn Scene.cab(self, car: CarName) -> Cab {
+  match car {
+    :amber => @amber
+    :jade => @jade
+  }
+}
+
+// A scene for each tick, from tick 0 until everything has come to rest.
+pub data Replay { scenes: List<Scene> } where scenes.size >= 1
+
+pub fn Replay.last_tick(self) -> Size { @scenes.size - 1 }
+
+// Nothing moves once a replay is over, so its last scene stands for every later tick.
+pub fn Replay.at(self, tick: Size) -> read Scene { @scenes[min(tick, @last_tick())] }
