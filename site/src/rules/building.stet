@@ -1,13 +1,16 @@
 // Plays a schedule through a policy, one whole tick at a time.
-import ./controller { Car, Rider, direction }
+import ./controller { Car, Rider, direction, distance }
+import ./laws
 import ./policy { CarName, Policy }
 import ./scene { Cab, Place, Replay, Scene }
-import ./schedule { Floor, Schedule }
+import ./schedule { Floor, Passenger, Schedule, last_call_tick }
+
+part progress
 
 // The cars start either side of the middle floor, and away from every home, so that ties are easy
 // to stage and every way of parking shows.
-pub const amber_start = 2
-pub const jade_start = 6
+const amber_start = 2
+const jade_start = 6
 
 type Building {
   tick: Int = 0,
@@ -16,13 +19,41 @@ type Building {
   riders: List<Rider>,
   last_called: CarName? = none,
 }
+  claim @amber.name == :amber and @jade.name == :jade
+  claim has_real_target(@amber, @riders) and has_real_target(@jade, @riders)
 
+// This uses no clock and no chance, so the same policy and schedule always give the same replay.
 pub fn replay(policy: Policy, schedule: Schedule) -> Replay {
+  spec passengers = schedule.passengers
+
+  // Nobody waits forever: the replay ends in time, and everyone has been delivered when it does.
+  claim terminates
+  claim result.last_tick() <= laws.deadline
+  claim every place in result.scenes[result.last_tick()].places { place == :delivered }
+
+  // They get there by riding, from a start at which nobody is aboard.
+  claim every place in result.scenes[0].places { place is :absent | :waiting }
+  claim every tick, scene in result.scenes { laws.is_on_time(passengers, tick, scene) }
+  claim every tick in 1..result.scenes.size {
+    laws.follows(passengers, result.scenes[tick - 1], result.scenes[tick])
+  }
+
   var building = Building { riders: schedule.passengers.map(it => Rider { trip: it.trip }) }
   building.take_calls(policy)
 
   var scenes: List<Scene> = [building.scene()]
   while not building.is_at_rest(policy) {
+    invariant scenes.size == building.tick + 1 and scenes[building.tick] == building.scene()
+    invariant building.is_playing(passengers) and building.has_taken_calls()
+    invariant building.tick + building.ticks_left(policy) <= laws.deadline
+    invariant every place in scenes[0].places { place is :absent | :waiting }
+    invariant every tick, scene in scenes { laws.is_on_time(passengers, tick, scene) }
+    invariant every tick in 1..scenes.size {
+      laws.follows(passengers, scenes[tick - 1], scenes[tick])
+    }
+
+    decreases building.ticks_left(policy)
+
     building.advance(policy)
     scenes.push(building.scene())
   }
@@ -31,6 +62,18 @@ pub fn replay(policy: Policy, schedule: Schedule) -> Replay {
 }
 
 fn Building.advance(edit self, policy: Policy) {
+  proved require @has_taken_calls() and not @is_at_rest(policy)
+  claim @tick == old @tick + 1 and @has_taken_calls()
+  claim 0 <= @ticks_left(policy) < old @ticks_left(policy)
+  claim @riders.size == old @riders.size
+  claim every i, rider in old @riders {
+    @riders[i].trip == rider.trip
+      and laws.is_lawful_change(rider.trip, place_of(rider), place_of(@riders[i]), @scene())
+  }
+
+  claim laws.is_lawful_move(cab_of(old @amber), cab_of(@amber))
+  claim laws.is_lawful_move(cab_of(old @jade), cab_of(@jade))
+
   drive(policy, edit @amber, edit @riders)
   drive(policy, edit @jade, edit @riders)
   @tick += 1
@@ -39,7 +82,18 @@ fn Building.advance(edit self, policy: Policy) {
 
 // Gives each new call to a car, for good. Calls in the same tick go in alphabetical order.
 fn Building.take_calls(edit self, policy: Policy) {
+  claim @tick == old @tick and @amber == old @amber and @jade == old @jade
+  claim @riders.size == old @riders.size and @riders.sum(stops_left) == old @riders.sum(stops_left)
+  claim every i, rider in old @riders { is_called(rider, @riders[i], @tick) }
+
   for i in 0..@riders.size {
+    invariant @tick == old @tick and @amber == old @amber and @jade == old @jade
+    invariant @riders.size == old @riders.size
+      and @riders.sum(stops_left) == old @riders.sum(stops_left)
+    invariant every j, rider in old @riders {
+      if j < i { is_called(rider, @riders[j], @tick) } else { @riders[j] == rider }
+    }
+
     trip = @riders[i].trip
     if @riders[i].stage is :expected and trip.tick <= @tick {
       car = controller.choose_car(policy, @amber, @jade, trip.from, @riders, @last_called)
@@ -51,6 +105,25 @@ fn Building.take_calls(edit self, policy: Policy) {
 
 // In one tick, a car either opens its doors or moves by at most one floor.
 fn drive(policy: Policy, edit car: Car, edit riders: List<Rider>) {
+  proved require has_real_target(car, riders)
+  spec is_busy = any rider in old riders { rider.stop_for(old car.name) is not none }
+  claim car.name == old car.name and has_real_target(car, riders)
+  claim laws.is_lawful_move(cab_of(old car), cab_of(car))
+  claim riders.size == old riders.size
+  claim every i, rider in old riders {
+    riders[i] == if car.is_open { at_open_doors(rider, car.name, car.floor) } else { rider }
+  }
+
+  claim if is_busy {
+    effort(car, riders) < old effort(car, riders)
+  } else {
+    effort(car, riders) == old effort(car, riders)
+  }
+
+  claim if not is_busy {
+    not car.is_open and ticks_to_park(policy, car) < max(1, old ticks_to_park(policy, car))
+  }
+
   if car.target is none { car.target = controller.choose_stop(policy, car, riders) }
   target = car.target else {
     floor = step_toward(car.floor, controller.home(policy, car))

@@ -107,3 +107,29 @@ test "a call interrupts a car's trip home" {
   trips = [trip(0, 6, 5), trip(4, 5, 6)]
   expect path(Policy { parking: :lobby }, trips, :jade).starts_with("6 6* 5 5* 4 5 5* 6 6*")
 }
+
+test "a replay is the same every time, and ends with everyone delivered" (
+  policy: Policy,
+  trips: List<Trip>,
+) {
+  staged = Schedule.of(trips)
+  first = replay(policy, staged)
+  _ = replay(Policy {}, Schedule.of(trips.reversed()))
+  expect replay(policy, staged) == first
+  expect first.at(laws.deadline).places == List.filled(staged.size(), Place.delivered)
+}
+
+// Replay.at counts on this, when it compares a replay with a longer one.
+test "nothing moves after a replay's last tick" (policy: Policy, trips: List<Trip>) {
+  staged = Schedule.of(trips)
+  played = replay(policy, staged)
+  var building = Building { riders: staged.passengers.map(it => Rider { trip: it.trip }) }
+  building.take_calls(policy)
+  for tick in 1..=played.last_tick() + 10 {
+    drive(policy, edit building.amber, edit building.riders)
+    drive(policy, edit building.jade, edit building.riders)
+    building.tick += 1
+    building.take_calls(policy)
+    expect building.scene() == played.at(tick)
+  }
+}
