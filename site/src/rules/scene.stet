@@ -24,3 +24,18 @@ pub fn Replay.last_tick(self) -> Size { @scenes.size - 1 }
 
 // Nothing moves once a replay is over, so its last scene stands for every later tick.
 pub fn Replay.at(self, tick: Size) -> read Scene { @scenes[min(tick, @last_tick())] }
+
+// The first tick at which two replays look different, if they ever do.
+pub fn first_difference(one: Replay, other: Replay) -> Size? {
+  claim match result {
+    some(tick) => one.at(tick) != other.at(tick)
+      and every earlier in 0..tick { one.at(earlier) == other.at(earlier) }
+    none => every tick: Size { one.at(tick) == other.at(tick) }
+  }
+
+  for tick in 0..=max(one.last_tick(), other.last_tick()) {
+    if one.at(tick) != other.at(tick) { return tick }
+  }
+
+  none
+}

@@ -1,0 +1,45 @@
+import ./policy { Card, all_policies }
+import ./scene { Scene }
+
+// The judge accepts a theory that agrees on every probe, so this shows that it accepts no wrong
+// one. The replays are cut short, which shows that some probe always differs by tick 20.
+test "no two policies look alike on all of the probes" {
+  set_time_limit(120s)
+  var seen = Set<List<Scene>>()
+  for candidate in all_policies() {
+    seen.add(probes.flat_map(probe => {
+      played = replay(candidate, probe)
+      List.filled_by(21, tick => played.at(tick))
+    }))
+  }
+
+  expect seen.size == 1536
+}
+
+test "a theory with one wrong card is rejected, early on a short schedule" (
+  real: Policy,
+  card: Card,
+) {
+  theory = real.playing(card)
+  match judge(real, theory) {
+    :accepted => expect theory == real
+    :rejected(shown) => {
+      expect 1 <= shown.schedule.size() <= 3 and shown.tick <= 20
+      expect replay(real, shown.schedule).at(shown.tick)
+        != replay(theory, shown.schedule).at(shown.tick)
+    }
+  }
+}
+
+test "a wrong idea about parking is shown with one passenger" {
+  // Amber opens on 2, takes Bea to 1, opens at tick 3, and then does or doesn't leave.
+  shown = Counterexample { schedule: Schedule.of([trip(0, 2, 1)]), tick: 4 }
+  expect judge(Policy { parking: :middle }, Policy {}) == :rejected(shown)
+}
+
+test "passengers who play no part in the difference are dropped" {
+  (real, theory) = (Policy { favorite: :jade }, Policy {})
+  crowded = Schedule.of([trip(0, 4, 6), trip(1, 1, 2), trip(1, 7, 6)])
+  found = try_schedule(real, theory, crowded) else panic("the favorite decides the first call")
+  expect simplify(real, theory, found).schedule == Schedule.of([trip(0, 4, 6)])
+}
