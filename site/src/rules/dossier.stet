@@ -1,0 +1,74 @@
+// All that a player has done in one case. This is what's saved.
+import json { Json }
+import ./cases { Case }
+import ./policy { Card, Policy, Question }
+import ./schedule { Schedule }
+import ./verdict { Verdict, judge }
+
+pub data Dossier {
+  // The schedule that's on the timeline now.
+  staged: Schedule,
+  // The cards that the player has chosen, at most one for each question.
+  cards: List<Card> = [],
+  // The schedules that the player has seen played out, oldest first.
+  experiments: List<Schedule> = [],
+  rejected: List<Policy> = [],
+  is_solved: Bool = false,
+}
+
+pub Dossier is Json
+
+pub fn Dossier.card(self, question: Question) -> Card? {
+  @cards.first_where(card => card.question() == question)
+}
+
+// Choosing the card that's already chosen puts it back.
+pub fn Dossier.choose(edit self, card: Card) {
+  was_chosen = @card(card.question()) == card
+  @cards.retain(other => other.question() != card.question())
+  if not was_chosen { @cards.push(card) }
+}
+
+// The player's theory, once they've chosen a card for every hidden question.
+pub fn Dossier.theory(self, case: Case) -> Policy? {
+  claim (result is none) == any question in case.hidden { @card(question) is none }
+
+  // No hidden habit slips into the theory: it has the player's cards, and the given ones.
+  claim if result is some(theory) {
+    every question: Question {
+      some(theory.card(question))
+        == if case.hidden.has(question) { @card(question) } else { some(case.real.card(question)) }
+    }
+  }
+
+  var theory = case.real
+  for question in case.hidden { theory = theory.playing(try @card(question)) }
+  theory
+}
+
+pub fn Dossier.record(edit self, schedule: Schedule) {
+  if schedule.size() > 0 and not @experiments.has(schedule) { @experiments.push(schedule) }
+}
+
+// Sending in the same wrong theory again costs nothing, and nor does anything once it's solved.
+pub fn Dossier.submit(edit self, real: Policy, theory: Policy) -> Verdict {
+  claim result == judge(real, theory)
+  claim @is_solved == (old @is_solved or result is :accepted)
+  claim if result is :accepted or old @is_solved or old @rejected.has(theory) {
+    @stars() == old @stars()
+  }
+
+  outcome = judge(real, theory)
+  match outcome {
+    :accepted => @is_solved = true
+    :rejected(shown) => {
+      @record(shown.schedule)
+      if not @is_solved and not @rejected.has(theory) { @rejected.push(theory) }
+    }
+  }
+
+  outcome
+}
+
+// Each rejected theory costs a star, but the last one can't be lost.
+pub fn Dossier.stars(self) -> Int { max(1, 3 - @rejected.size) }
