@@ -1,0 +1,59 @@
+// Puts scenes into words.
+import ./policy { CarName }
+import ./scene { Cab, Place, Replay, Scene }
+import ./schedule { Passenger, Schedule }
+
+// What happens at one tick, as in "Amber opens on 3. Bea boards Amber."
+pub fn events(schedule: Schedule, replay: Replay, tick: Size) -> Text {
+  now = replay.at(tick)
+  before = replay.at(max(tick - 1, 0))
+  var sentences = CarName.all.filter_map(car => car_event(car, before.cab(car), now.cab(car)))
+  for i, passenger in schedule.passengers {
+    if tick > 0 and before.places[i] == now.places[i] { continue }
+    sentences.push(passenger_event(passenger, now.places[i]) else continue)
+  }
+
+  if sentences.is_empty() { "Nothing moves." } else { sentences.join(" ") }
+}
+
+fn car_event(car: CarName, before: Cab, now: Cab) -> Text? {
+  if now.is_open { return "{car.title} opens on {now.floor}." }
+  if now.floor > before.floor { return "{car.title} rises to {now.floor}." }
+  if now.floor < before.floor { return "{car.title} sinks to {now.floor}." }
+  none
+}
+
+fn passenger_event(passenger: Passenger, place: Place) -> Text? {
+  name = passenger.guest.title
+  match place {
+    :absent => none
+    :waiting => "{name} calls from {passenger.trip.from}."
+    :riding(car) => "{name} boards {car.title}."
+    :delivered => "{name} gets out."
+  }
+}
+
+// All that a scene shows, for someone who can't see the tower.
+pub fn describe(schedule: Schedule, scene: Scene) -> Text {
+  var sentences = CarName.all.map(car => "{car.title} is {cab_state(scene.cab(car))}.")
+  for i, passenger in schedule.passengers {
+    if scene.places[i] != :absent {
+      sentences.push("{passenger.guest.title} is {whereabouts(passenger, scene.places[i])}.")
+    }
+  }
+
+  sentences.join(" ")
+}
+
+fn cab_state(cab: Cab) -> Text {
+  if cab.is_open { "open on {cab.floor}" } else { "shut on {cab.floor}" }
+}
+
+fn whereabouts(passenger: Passenger, place: Place) -> Text {
+  match place {
+    :absent => "not here yet"
+    :waiting => "waiting on {passenger.trip.from}"
+    :riding(car) => "in {car.title}"
+    :delivered => "out on {passenger.trip.to}"
+  }
+}
