@@ -6,3 +6,17 @@ pub fn tower(tab: BrowserTab, selector: Str) -> Text {
 }
 
 pub fn tick(tab: BrowserTab) -> Text { tab.texts(css(".commentary strong")).join("") }
+
+// The floor at each tick of a line on the timeline, read back from its points. Tick 0 is at x = 37
+// and ticks are 30 apart. Floor 7's row starts at y = 40, and rows are 48 high.
+pub fn traced_floors(tab: BrowserTab, selector: Str) -> List<Int> {
+  points = tab.attribute(css("{selector} polyline"), "points") else panic("there's no such line")
+  var floors = List<Int>()
+  for point in points.split(' ') {
+    (x, y) = point.cut(',')
+    expect x.to_int() == 37 + 30 * floors.size
+    floors.push(7 - (((y else "").to_int() else panic("a point has no y")) - 40) / 48)
+  }
+
+  floors
+}

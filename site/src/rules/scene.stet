@@ -39,3 +39,19 @@ pub fn first_difference(one: Replay, other: Replay) -> Size? {
 
   none
 }
+
+// One passenger's trip, as far as it has been seen. `boarding` has the tick and the car.
+pub data Journey { boarding: (Size, CarName)? = none, arrival: Size? = none }
+
+pub fn Replay.journey(self, passenger: Size, until: Size) -> Journey {
+  var journey = Journey {}
+  for tick in 0..=min(until, @last_tick()) {
+    match @scenes[tick].places[passenger] {
+      :riding(car) if journey.boarding is none => journey.boarding = (tick, car)
+      :delivered if journey.arrival is none => journey.arrival = tick
+      else => {}
+    }
+  }
+
+  journey
+}

@@ -10,3 +10,9 @@ pub const picture_height = ground_level + 26
 pub fn slab(floor: Floor) -> Int { ground_level - (floor - 1) * floor_height }
 
 pub fn eye_level(floor: Floor) -> Int { slab(floor) - floor_height / 2 }
+
+// The timeline has a column for each tick, after a margin for the floors' numbers.
+pub const margin = 22
+pub const tick_width = 30
+
+pub fn tick_x(tick: Int) -> Int { margin + tick * tick_width + tick_width / 2 }

@@ -1,0 +1,29 @@
+import test_tabs { css, open_tab }
+import ../helpers { traced_floors }
+
+with test_tabs
+
+test "the cars' lines and stops are drawn as far as the playhead" {
+  tab = open_tab("/")
+  expect traced_floors(tab, "#timeline .real .car-amber") == [2]
+  tab.type("Tick", "8")
+  expect traced_floors(tab, "#timeline .real .car-amber") == [2, 1, 1, 2, 3, 4, 5, 5, 4]
+  expect traced_floors(tab, "#timeline .real .car-jade") == [6, 6, 6, 7, 7, 6, 5, 4, 3]
+  expect tab.count(css("#timeline .real .car-amber .stop")) == 2
+  expect tab.attribute(css("#timeline .real .car-jade .stop"), "cx") == "157"
+}
+
+test "a passenger's wait runs from their call until they board" {
+  tab = open_tab("/")
+  tab.type("Tick", "8")
+  expect tab.attribute(css(".wait.guest-cal"), "x1") == "97"
+  expect tab.attribute(css(".wait.guest-cal"), "x2") == "157"
+  expect tab.attribute(css(".wait.guest-dot"), "x2") == "277"
+}
+
+test "a passenger stands at their tick and floor, and points to their destination" {
+  tab = open_tab("/")
+  expect tab.attribute(css(".token.guest-cal"), "transform") == "translate(97 0)"
+  expect tab.attribute(css(".token.guest-cal .body"), "cy") == "64"
+  expect tab.attribute(css(".token.guest-cal path"), "d") == "M 0 304 l 5.5 -10 h -11 Z"
+}
