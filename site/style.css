@@ -27,3 +27,25 @@
 @media (prefers-reduced-motion: reduce) {
   :root { --tick-time: 0ms; }
 }
+
+main { display: grid; grid-template-columns: minmax(0, 1fr); gap: 1rem; max-width: 86rem; margin: 0 auto; padding: 0 1.25rem 3rem; }
+
+.workbench { display: grid; grid-template-columns: 22rem minmax(0, 1fr); align-items: start; gap: 1rem; }
+
+.panel {
+  display: flex;
+  flex-direction: column;
+  gap: 0.6rem;
+  padding: 0.7rem 0.9rem 0.9rem;
+  border: 1px solid var(--border);
+  border-radius: 10px;
+  background: var(--card);
+}
+.panel > header { display: flex; flex-wrap: wrap; align-items: center; gap: 0.25rem; }
+.panel h2 { margin: 0 auto 0 0; font-size: 1.2rem; letter-spacing: 0; }
+.panel p { margin: 0; }
+
+@media (width < 60rem) {
+  main { padding-inline: 0.6rem; }
+  .workbench { grid-template-columns: minmax(0, 1fr); }
+}

@@ -1,9 +1,11 @@
 import ./state/desk
+import ./views/passengers { Passengers }
 import ./views/stage { Stage }
 
 view Page() {
   <main class="dark">
     <h1>{desk.case.name}</h1>
     <Stage/>
+    <div class="workbench"><Passengers/></div>
   </main>
 }

@@ -20,3 +20,13 @@ pub fn traced_floors(tab: BrowserTab, selector: Str) -> List<Int> {
 
   floors
 }
+
+// The staged passengers, as in "Bea 0: 1 to 5".
+pub fn staged(tab: BrowserTab) -> List<Text> {
+  tab.texts(css("[aria-label=Passengers] li strong")).map(name => {
+    (from, to) = (tab.value("{name}'s floor"), tab.value("{name}'s destination"))
+    "{name} {tab.value("{name}'s tick")}: {from} to {to}"
+  })
+}
+
+pub const hotel_opening: List<Text> = ["Bea 0: 1 to 5", "Cal 2: 7 to 2", "Dot 5: 3 to 7"]

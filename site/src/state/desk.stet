@@ -1,7 +1,19 @@
-// The case that's open, and what follows from it.
+// The case that's open, the player's dossier on it, and what follows from those.
+import storage
 import ../rules/building
 import ../rules/cases
+import ../rules/dossier { Dossier }
+import ./staging
+
+live saved = storage.slot("dossiers", Map<Int, Dossier>(), on.outside_change: staging.forget())
 
 pub live case = cases.numbered(1)
-pub live staged = @case.opening
+pub live dossier = @saved.value.get(@case.number) else Dossier { staged: @case.opening }
+pub live staged = @dossier.staged
 pub live real_replay = building.replay(@case.real, @staged)
+
+// Changes the open case's dossier, and saves it.
+pub fn change(make_change: pure fn(edit Dossier)) {
+  (number, fresh) = (@case.number, Dossier { staged: @case.opening })
+  @saved.change(all => make_change(edit all.get_or_insert(number, fresh)))
+}

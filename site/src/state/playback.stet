@@ -15,6 +15,8 @@ pub fn toggle() {
   @is_playing = not @is_playing and @last_tick > 0
 }
 
+pub fn rewind() { (@position, @is_playing) = (0, false) }
+
 // Pauses at a tick, or as near to it as the replay goes.
 pub fn seek(wanted: Int) {
   @is_playing = false

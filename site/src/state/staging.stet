@@ -1,0 +1,54 @@
+// Changes to the staged schedule. Each can be undone, and sends the playhead back to the start.
+import extra/undo
+import ../rules/schedule { Guest, Schedule, Trip, lobby, top_floor, trip }
+import ./desk
+import ./playback
+
+var history = undo.History<Schedule>.new(max_steps: 100)
+
+pub live can_undo = @history.can_undo()
+pub live can_redo = @history.can_redo()
+
+pub fn stage(schedule: Schedule) {
+  if schedule != desk.staged { @history.record(desk.staged) }
+  show(schedule)
+}
+
+pub fn put(guest: Guest, journey: Trip) {
+  if desk.staged.trip_of(guest) == journey { return }
+  var schedule = copy desk.staged
+  schedule.put(guest, journey)
+  stage(schedule)
+}
+
+pub fn add_passenger() {
+  guest = desk.staged.free_guest() else return
+  put(guest, trip(0, lobby, top_floor))
+}
+
+pub fn remove(guest: Guest) {
+  var schedule = copy desk.staged
+  schedule.remove(guest)
+  stage(schedule)
+}
+
+pub fn go_back() {
+  var schedule = copy desk.staged
+  if @history.undo(edit schedule) { show(schedule) }
+}
+
+pub fn go_forward() {
+  var schedule = copy desk.staged
+  if @history.redo(edit schedule) { show(schedule) }
+}
+
+// The history and the playhead mean nothing in another case, or after another tab's changes.
+pub fn forget() {
+  @history.clear()
+  playback.rewind()
+}
+
+fn show(schedule: Schedule) {
+  desk.change(dossier => dossier.staged = copy schedule)
+  playback.rewind()
+}

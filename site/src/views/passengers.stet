@@ -1,0 +1,117 @@
+// The staged passengers as a form, which does all that the timeline's gestures do.
+import icons { Icon }
+import ../rules/scene { Journey }
+import ../rules/schedule { CallTick, Floor, Passenger, Schedule, last_call_tick, lobby, top_floor }
+import ../state/desk
+import ../state/playback
+import ../state/staging
+
+pub view Passengers() {
+  <section class="panel" aria-label="Passengers">
+    <header>
+      <h2>"Passengers"</h2>
+      <button
+        class="ghost icon small"
+        aria-label="Undo"
+        disabled={not staging.can_undo}
+        on.click={staging.go_back()}
+      >
+        <Icon name={icons.undo_2}/>
+      </button>
+      <button
+        class="ghost icon small"
+        aria-label="Redo"
+        disabled={not staging.can_redo}
+        on.click={staging.go_forward()}
+      >
+        <Icon name={icons.redo_2}/>
+      </button>
+      <button
+        class="ghost small"
+        disabled={desk.staged.size() == 0}
+        on.click={staging.stage(Schedule())}
+      >
+        "Clear"
+      </button>
+    </header>
+    <ul tabindex="-1">
+      for i, passenger in desk.staged.passengers {
+        <Ticket passenger={passenger} journey={desk.real_replay.journey(i, playback.tick)}/>
+      }
+    </ul>
+    if desk.staged.size() == 0 {
+      <p class="muted">
+        "Nobody is staged. Drag on the timeline from a floor to a destination, or add someone here."
+      </p>
+    }
+    <button
+      class="small"
+      disabled={desk.staged.free_guest() is none}
+      on.click={staging.add_passenger()}
+    >
+      <Icon name={icons.user_plus}/>"Add a passenger"
+    </button>
+  </section>
+}
+
+view Ticket(passenger: Passenger, journey: Journey) {
+  live guest = passenger.guest
+  live trip = passenger.trip
+
+  <li class="guest-{@guest.name}">
+    <strong>{@guest.title}</strong>
+    <Picker
+      caption="tick"
+      name="{@guest.title}'s tick"
+      low={0}
+      high={last_call_tick}
+      chosen={@trip.tick}
+      on.pick={staging.put(@guest, schedule.Trip { ..@trip, tick: CallTick.of(value) else return })}
+    />
+    <Picker
+      caption="from"
+      name="{@guest.title}'s floor"
+      low={lobby}
+      high={top_floor}
+      chosen={@trip.from}
+      on.pick={staging.put(@guest, @trip.starting_on(Floor.of(value) else return))}
+    />
+    <Picker
+      caption="to"
+      name="{@guest.title}'s destination"
+      low={lobby}
+      high={top_floor}
+      chosen={@trip.to}
+      on.pick={staging.put(@guest, @trip.ending_on(Floor.of(value) else return))}
+    />
+    <button
+      class="ghost icon small"
+      aria-label="Remove {@guest.title}"
+      on.click={staging.remove(@guest)}
+    >
+      <Icon name={icons.x}/>
+    </button>
+    <small>{progress(passenger, journey, playback.tick)}</small>
+  </li>
+}
+
+view Picker(caption: Str, name: Str, low: Int, high: Int, chosen: Int, on.pick: Int) {
+  <label>
+    {caption}
+    <select aria-label={name} value={chosen} on.change={on.pick(value)}>
+      for number in low..=high {
+        <option value="{number}">"{number}"</option>
+      }
+    </select>
+  </label>
+}
+
+fn progress(passenger: Passenger, journey: Journey, tick: Int) -> Text {
+  called = passenger.trip.tick
+  if tick < called { return "Not here yet" }
+  if tick == called { return "Just called" }
+  (boarded, car) =
+    journey.boarding else return "Has waited {(tick - called).with_noun("tick", "ticks")}"
+  waited = "Waited {(boarded - called).with_noun("tick", "ticks")} for {car.title}"
+  if journey.arrival is some(arrival) { "{waited}, out at tick {arrival}" } else { waited }
+}

@@ -1,0 +1,69 @@
+import test_tabs { css, open_tab, wait }
+import ../helpers { hotel_opening, staged, tick }
+
+with test_tabs
+
+test "passengers can be added, changed and removed, and are still there after a reload" {
+  tab = open_tab("/")
+  expect staged(tab) == hotel_opening
+  tab.click("Remove Cal")
+  tab.type("Dot's tick", "11")
+  tab.type("Bea's destination", "6")
+  tab.click("Add a passenger")
+  tab.type("Cal's floor", "4")
+  tab.reload()
+  expect staged(tab) == ["Bea 0: 1 to 6", "Cal 0: 4 to 7", "Dot 11: 3 to 7"]
+}
+
+test "a trip can't end where it starts, so it turns around" {
+  tab = open_tab("/")
+  tab.type("Bea's floor", "5")
+  tab.type("Cal's destination", "7")
+  expect staged(tab)[..2] == ["Bea 0: 5 to 1", "Cal 2: 2 to 7"]
+}
+
+test "there's room for six, and nothing to run with none" {
+  tab = open_tab("/")
+  for _ in 0..3 { tab.click("Add a passenger") }
+  expect staged(tab).size == 6 and tab.is_disabled("Add a passenger")
+  tab.click("Clear")
+  expect staged(tab).is_empty() and tab.is_disabled("Run")
+}
+
+test "each ticket tells of the trip so far" {
+  tab = open_tab("/")
+  expect tab.texts(css("[aria-label=Passengers] small"))
+    == ["Just called", "Not here yet", "Not here yet"]
+  tab.type("Tick", "8")
+  expect tab.texts(css("[aria-label=Passengers] small"))
+    == ["Waited 2 ticks for Amber, out at tick 7", "Waited 2 ticks for Jade", "Has waited 3 ticks"]
+}
+
+test "a change during a run stops it and goes back to the start" {
+  tab = open_tab("/")
+  tab.click("Run")
+  wait(2s)
+  tab.click("Remove Bea")
+  wait(2s)
+  expect tick(tab) == "Tick 0" and tab.is_visible("Run")
+}
+
+test "Undo and Redo go through the changes" {
+  tab = open_tab("/")
+  tab.click("Remove Bea")
+  tab.click("Clear")
+  tab.click("Undo")
+  tab.click("Undo")
+  expect staged(tab) == hotel_opening and tab.is_disabled("Undo")
+  tab.click("Redo")
+  expect staged(tab) == hotel_opening[1..]
+}
+
+test "Undo can't erase what another tab has staged" {
+  (first, second) = (open_tab("/"), open_tab("/"))
+  first.click("Remove Bea")
+  wait(1s)
+  second.click("Remove Cal")
+  wait(1s)
+  expect staged(first) == ["Dot 5: 3 to 7"] and first.is_disabled("Undo")
+}
