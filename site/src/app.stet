@@ -1,3 +1,4 @@
+import widgets/toasts
 import ./state/desk
 import ./views/passengers { Passengers }
 import ./views/stage { Stage }
@@ -7,5 +8,6 @@ view Page() {
     <h1>{desk.case.name}</h1>
     <Stage/>
     <div class="workbench"><Passengers/></div>
+    <toasts.ToastList/>
   </main>
 }

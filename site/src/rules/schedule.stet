@@ -19,6 +19,8 @@ pub table Guest | title: Str {
   gus           | "Gus"
 }
 
+pub fn Guest.initial(self) -> Text { @title.first_bytes(1) }
+
 pub data Trip { tick: CallTick, from: Floor, to: Floor } where from != to
 pub data Passenger { key guest: Guest, trip: Trip }
 

@@ -1,5 +1,6 @@
 // The towers and the timeline share these heights, so that a floor is one row across all of them.
-import ../rules/schedule { Floor, top_floor }
+import ../rules/gesture { Cell }
+import ../rules/schedule { Floor, last_call_tick, lobby, top_floor }
 
 pub const floor_height = 48
 pub const roof_height = 40
@@ -16,3 +17,19 @@ pub const margin = 22
 pub const tick_width = 30
 
 pub fn tick_x(tick: Int) -> Int { margin + tick * tick_width + tick_width / 2 }
+
+pub const staging_width = (last_call_tick + 1) * tick_width
+
+// Whether a point of the timeline is in the part where passengers can be placed.
+pub fn is_stageable(x: F64, y: F64) -> Bool {
+  F64(margin) <= x < F64(margin + staging_width) and F64(roof_height) <= y < F64(ground_level)
+}
+
+pub fn nearest_cell(x: F64, y: F64) -> Cell {
+  column = ((x - F64(margin)) / F64(tick_width)).floor()
+  row = ((y - F64(roof_height)) / F64(floor_height)).floor()
+  Cell {
+    tick: column.to_int_clamped(0, last_call_tick),
+    floor: top_floor - row.to_int_clamped(0, top_floor - lobby),
+  }
+}

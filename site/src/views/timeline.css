@@ -10,7 +10,8 @@
 svg { display: block; min-width: 100%; max-width: none; }
 text { text-anchor: middle; }
 
-.stage-zone { fill: #ffffff09; }
+.stage-zone { fill: #ffffff09; cursor: crosshair; }
+.prompt { fill: var(--muted-foreground); font-size: 12.5px; text-anchor: start; }
 .floor-line { stroke: var(--border); }
 .peg { fill: #ffffff38; }
 .label { fill: var(--muted-foreground); font-size: 11px; }
@@ -19,8 +20,3 @@ text { text-anchor: middle; }
 .glides { transition: transform var(--tick-time) linear; }
 .playhead { fill: var(--brass); stroke: var(--brass); opacity: 0.7; }
 .wait { stroke: var(--guest); stroke-width: 2.5; stroke-dasharray: 0 6; stroke-linecap: round; }
-
-.token { fill: var(--guest); }
-.token line { stroke: var(--guest); stroke-width: 1.5; opacity: 0.8; }
-.token .body { stroke: var(--card); stroke-width: 1.5; }
-.token text { fill: #0a1020; font-size: 12px; font-weight: 700; }

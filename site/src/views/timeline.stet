@@ -1,17 +1,19 @@
 // Floors against ticks: the staged passengers, and the path that each car has taken so far.
 import page
+import ../rules/gesture { Cell }
 import ../rules/scene { Journey }
-import ../rules/schedule { Passenger, Schedule, last_call_tick, lobby, top_floor }
+import ../rules/schedule { Passenger, last_call_tick, lobby, top_floor }
 import ../state/desk
 import ../state/playback
-import ./layout {
-  eye_level, ground_level, margin, picture_height, roof_height, slab, tick_width, tick_x,
-}
+import ../state/pointer
+import ./layout { eye_level, ground_level, margin, picture_height, roof_height, slab, tick_x }
+import ./tokens { Tokens }
 import ./traces { Traces }
 
 const least_columns = 22
 
 pub view Timeline() {
+  var hovered: Cell? = none
   live columns = max(least_columns, playback.last_tick + 1)
   live playhead_x = tick_x(playback.tick)
 
@@ -20,17 +22,36 @@ pub view Timeline() {
 
     window = page.rect("#timeline") else return
     visible = window.width.to_int_clamped(0, 100_000)
-    Window.scroll("timeline", max(0, @playhead_x + 3 * tick_width - visible), 0)
+    Window.scroll("timeline", max(0, @playhead_x + 3 * layout.tick_width - visible), 0)
+  }
+
+  fn press(event: PointerEvent) {
+    if event.button != 0 { return }
+    if pointer.gesture is not none or layout.is_stageable(event.x, event.y) {
+      pointer.press(event.id, layout.nearest_cell(event.x, event.y))
+    }
+  }
+
+  fn move(event: PointerEvent) {
+    cell = layout.nearest_cell(event.x, event.y)
+    pointer.move(event.id, cell)
+    @hovered = if layout.is_stageable(event.x, event.y) and not event.touch { cell } else { none }
   }
 
   <div id="timeline">
     <svg
-      width={margin + @columns * tick_width}
+      width={margin + @columns * layout.tick_width}
       height={picture_height}
       role="img"
       aria-label="Timeline of floors against ticks"
+      on.pointerdown={press(event)}
+      on.pointermove={move(event)}
+      on.pointerup={pointer.release(event.id)}
+      on.pointercancel={pointer.cancel()}
+      on.pointerleave={@hovered = none}
     >
       <Grid columns={@columns}/>
+      <text class="prompt" x={margin + 4} y="22">{prompt()}</text>
       <clipPath id="played">
         <rect
           class="glides"
@@ -51,11 +72,18 @@ pub view Timeline() {
         d="M 0 {ground_level} V {roof_height} l -5 -7 h 10 l -5 7"
         style.transform="translateX({@playhead_x}px)"
       />
-      for i, passenger in desk.staged.passengers {
-        <Token passenger={passenger} nudge={nudge(desk.staged, i)}/>
-      }
+      <Tokens hovered={@hovered}/>
     </svg>
   </div>
+}
+
+fn prompt() -> Text {
+  if pointer.gesture is some(held) and held.grip is :newcomer | :undecided {
+    return "Which floor is {held.guest.title} going to?"
+  }
+
+  if desk.staged.free_guest() is none { return "Drag a passenger or an arrowhead to move it." }
+  "To add a passenger, pick a dot and then a destination."
 }
 
 view Grid(columns: Int) {
@@ -63,7 +91,7 @@ view Grid(columns: Int) {
     class="stage-zone"
     x={margin}
     y={roof_height}
-    width={(last_call_tick + 1) * tick_width}
+    width={layout.staging_width}
     height={ground_level - roof_height}
   />
   <line class="floor-line" x2="100%" y1={roof_height} y2={roof_height}/>
@@ -95,39 +123,4 @@ view Wait(passenger: Passenger, journey: Journey) {
       y2={@y}
     />
   }
-}
-
-data Nudge { x: Int = 0, y: Int = 0 }
-
-// Passengers who share a tick are fanned out across its column, and also down the cell if they
-// share a floor.
-fn nudge(schedule: Schedule, index: Size) -> Nudge {
-  me = schedule.passengers[index]
-  in_column = schedule.passengers.filter(other => other.trip.tick == me.trip.tick)
-  in_cell = in_column.filter(other => other.trip.from == me.trip.from)
-  Nudge { x: fan(in_column, me, 18), y: fan(in_cell, me, 26) }
-}
-
-fn fan(group: [Passenger], member: Passenger, room: Int) -> Int {
-  rank = group.find(member) else panic("a passenger is in their own group")
-  gap = min(room * 2 / 3, room / max(1, group.size - 1))
-  gap * (2 * rank - group.size + 1) / 2
-}
-
-// A passenger at the tick and floor of their call, with an arrow to their destination.
-view Token(passenger: Passenger, nudge: Nudge) {
-  live trip = passenger.trip
-  live start = eye_level(@trip.from) + nudge.y
-  live tip = eye_level(@trip.to)
-  live back = if @trip.to > @trip.from { 10 } else { -10 }
-
-  <g
-    class="token guest-{passenger.guest.name}"
-    transform="translate({tick_x(@trip.tick) + nudge.x} 0)"
-  >
-    <line y1={@start} y2={@tip + @back}/>
-    <path d="M 0 {@tip} l 5.5 {@back} h -11 Z"/>
-    <circle class="body" cy={@start} r="10"/>
-    <text y={@start + 4}>{passenger.guest.title.first_bytes(1)}</text>
-  </g>
 }

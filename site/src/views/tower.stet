@@ -133,7 +133,7 @@ view Figure(passenger: Passenger, place: Place, spot: Spot) {
   >
     <circle cy="-23" r="4.2"/>
     <path d="M -6 -1 v -12 a 5 5 0 0 1 5 -5 h 2 a 5 5 0 0 1 5 5 v 12 Z"/>
-    <text class="initial" y="-5">{passenger.guest.title.first_bytes(1)}</text>
+    <text class="initial" y="-5">{passenger.guest.initial()}</text>
     <text class="destination" y="-30">"{passenger.trip.to}"</text>
   </g>
 }

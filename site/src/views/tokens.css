@@ -1,0 +1,12 @@
+.token, .newcomer { fill: var(--guest); }
+.token line { stroke: var(--guest); stroke-width: 1.5; opacity: 0.8; pointer-events: none; }
+.body { stroke: var(--card); stroke-width: 1.5; }
+text { fill: #0a1020; font-size: 12px; font-weight: 700; text-anchor: middle; }
+
+.grip { cursor: grab; touch-action: none; }
+.grip:hover { filter: drop-shadow(0 0 4px var(--guest)); }
+.reach { fill: transparent; }
+
+.newcomer, .option { pointer-events: none; }
+.ghostly { opacity: 0.3; }
+.option { fill: none; stroke: var(--guest); stroke-dasharray: 2 2; }

@@ -1,0 +1,103 @@
+import test_tabs { BrowserTab, css, open_blank_tab, open_tab }
+import ../helpers { hotel_opening, staged }
+
+with test_tabs
+
+fn x_of(tick: Int) -> F64 { F64(37 + 30 * tick) }
+fn y_of(floor: Int) -> F64 { F64(400 - 48 * floor) }
+
+fn point(tab: BrowserTab, tick: Int, floor: Int) {
+  tab.point_at(css("#timeline svg"), x_of(tick), y_of(floor))
+}
+
+fn hold(tab: BrowserTab, tick: Int, floor: Int) {
+  point(tab, tick, floor)
+  tab.pointer_down()
+}
+
+fn click(tab: BrowserTab, tick: Int, floor: Int) {
+  hold(tab, tick, floor)
+  tab.pointer_up()
+}
+
+fn drop(tab: BrowserTab, tick: Int, floor: Int) {
+  point(tab, tick, floor)
+  tab.pointer_up()
+}
+
+test "a drag from a dot adds a passenger" {
+  tab = open_tab("/")
+  hold(tab, 11, 6)
+  drop(tab, 9, 1)
+  expect staged(tab) == hotel_opening + ["Eli 11: 6 to 1"]
+}
+
+test "two clicks add a passenger, even if the second lands on someone else" {
+  tab = open_tab("/")
+  click(tab, 8, 4)
+  expect tab.texts(css(".prompt")) == ["Which floor is Eli going to?"]
+  click(tab, 2, 7)
+  expect staged(tab) == hotel_opening + ["Eli 8: 4 to 7"]
+}
+
+test "two taps add a passenger" {
+  tab = open_blank_tab()
+  tab.add_touch_screen()
+  tab.visit("/")
+  for floor in [2, 6] {
+    tab.finger_down(css("#timeline svg"), x_of(7), y_of(floor))
+    tab.finger_up()
+  }
+
+  expect staged(tab) == hotel_opening + ["Eli 7: 2 to 6"]
+}
+
+test "a half-placed passenger can be called off" {
+  tab = open_tab("/")
+  click(tab, 8, 4)
+  match each("same floor", "escape", "elsewhere") {
+    "same floor" => click(tab, 8, 4)
+    "escape" => tab.press("escape")
+    else => tab.click(css("h1"))
+  }
+
+  expect tab.count(css(".option")) == 0
+  click(tab, 9, 1)
+  expect staged(tab) == hotel_opening and tab.count(css(".option")) == 6
+}
+
+test "dragging moves a passenger or their destination, as one step to undo" {
+  tab = open_tab("/")
+  hold(tab, 5, 3)
+  point(tab, 6, 4)
+  drop(tab, 15, 5)
+  hold(tab, 2, 2)
+  drop(tab, 4, 4)
+  expect staged(tab) == ["Bea 0: 1 to 5", "Cal 2: 7 to 4", "Dot 11: 5 to 7"]
+  for _ in 0..2 { tab.click("Undo") }
+  expect staged(tab) == hotel_opening
+}
+
+test "Escape during a drag puts the passenger back" {
+  tab = open_tab("/")
+  hold(tab, 5, 3)
+  point(tab, 8, 2)
+  expect tab.attribute(css(".token.guest-dot"), "transform") == "translate(277 0)"
+  tab.press("escape")
+  drop(tab, 9, 2)
+  expect staged(tab) == hotel_opening
+  expect tab.attribute(css(".token.guest-dot"), "transform") == "translate(187 0)"
+}
+
+test "nobody can be placed after tick 11, or as a seventh passenger" {
+  tab = open_tab("/")
+  hold(tab, 12, 4)
+  drop(tab, 12, 6)
+  expect staged(tab) == hotel_opening
+
+  for _ in 0..3 { tab.click("Add a passenger") }
+  hold(tab, 9, 4)
+  drop(tab, 9, 6)
+  expect staged(tab).size == 6
+  expect tab.is_visible("All six passengers are staged. Move one, or remove one first.")
+}
