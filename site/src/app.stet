@@ -1,5 +1,6 @@
 import widgets/toasts
 import ./state/desk
+import ./views/board { Board }
 import ./views/passengers { Passengers }
 import ./views/stage { Stage }
 
@@ -7,7 +8,10 @@ view Page() {
   <main class="dark">
     <h1>{desk.case.name}</h1>
     <Stage/>
-    <div class="workbench"><Passengers/></div>
+    <div class="workbench">
+      <Passengers/>
+      <Board key={desk.case.number}/>
+    </div>
     <toasts.ToastList/>
   </main>
 }

@@ -30,3 +30,9 @@ pub fn staged(tab: BrowserTab) -> List<Text> {
 }
 
 pub const hotel_opening: List<Text> = ["Bea 0: 1 to 5", "Cal 2: 7 to 2", "Dot 5: 3 to 7"]
+
+// Opens a question's tab, and clicks one of its cards.
+pub fn choose(tab: BrowserTab, question: Str, card: Str) {
+  tab.click(css(".slot small", text: question))
+  tab.click(card)
+}

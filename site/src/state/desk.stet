@@ -3,6 +3,7 @@ import storage
 import ../rules/building
 import ../rules/cases
 import ../rules/dossier { Dossier }
+import ../rules/policy { Card }
 import ./staging
 
 live saved = storage.slot("dossiers", Map<Int, Dossier>(), on.outside_change: staging.forget())
@@ -11,6 +12,8 @@ pub live case = cases.numbered(1)
 pub live dossier = @saved.value.get(@case.number) else Dossier { staged: @case.opening }
 pub live staged = @dossier.staged
 pub live real_replay = building.replay(@case.real, @staged)
+
+pub fn choose(card: Card) { change(it => it.choose(card)) }
 
 // Changes the open case's dossier, and saves it.
 pub fn change(make_change: pure fn(edit Dossier)) {

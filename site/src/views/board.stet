@@ -1,0 +1,75 @@
+// The theory: a tab for each question, and that question's cards to choose from.
+import icons { Icon }
+import widgets/tabs
+import ../rules/policy { Card, Question, cards_for }
+import ../state/desk
+import ./wording { asking, face_of }
+
+pub view Board() {
+  var open = desk.case.hidden.first() else panic("every case hides something")
+
+  <section class="panel" aria-label="Your theory">
+    <header><h2>"Your theory"</h2></header>
+    <tabs.Tabs
+      id="habits"
+      class="slots"
+      aria-label="Habits"
+      items={Question.all}
+      selected={@open}
+      on.select={@open = value}
+    >
+      view label(question) { <Slot question={question}/> }
+    </tabs.Tabs>
+    <tabs.Panel id="habits" class="hand"><Hand question={@open}/></tabs.Panel>
+  </section>
+}
+
+fn is_given(question: Question) -> Bool { not desk.case.hidden.has(question) }
+
+// The card that answers a question: the building's own if it's given, or else the player's.
+fn card_in_play(question: Question) -> Card? {
+  if is_given(question) { desk.case.real.card(question) } else { desk.dossier.card(question) }
+}
+
+view Slot(question: Question) {
+  <span
+    class="slot"
+    class.given={is_given(question)}
+    class.unanswered={card_in_play(question) is none}
+  >
+    <small>
+      if is_given(question) { <Icon name={icons.lock}/> }
+      {asking(question).label}
+    </small>
+    <b>
+      if card_in_play(question) is some(card) { {face_of(card).title} } else { "?" }
+    </b>
+  </span>
+}
+
+view Hand(question: Question) {
+  <h3>{asking(question).question}</h3>
+  <div class="cards">
+    for card in cards_for(question) key face_of(card).title {
+      <button
+        class="plain habit"
+        aria-label={face_of(card).title}
+        aria-description={face_of(card).text}
+        aria-pressed={card_in_play(question) == card}
+        disabled={is_given(question)}
+        on.click={desk.choose(card)}
+      >
+        <b><Icon name={face_of(card).icon}/>{face_of(card).title}</b>
+        <span>{face_of(card).text}</span>
+      </button>
+    }
+  </div>
+  if is_given(question) {
+    <p class="tip">"This building admits to this habit, so it's already in your theory."</p>
+  } else {
+    <details class="tip" key={question}>
+      <summary>"How could I test this?"</summary>
+      {asking(question).tip}
+    </details>
+  }
+}
