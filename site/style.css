@@ -42,7 +42,7 @@ main { display: grid; grid-template-columns: minmax(0, 1fr); gap: 1rem; max-widt
   background: var(--card);
 }
 .panel > header { display: flex; flex-wrap: wrap; align-items: center; gap: 0.25rem; }
-.panel h2 { margin: 0 auto 0 0; font-size: 1.2rem; letter-spacing: 0; }
+.panel h2 { margin: 0 auto 0 0; font: 700 1.25rem var(--font-heading); letter-spacing: 0; }
 .panel p { margin: 0; }
 
 @media (width < 60rem) {

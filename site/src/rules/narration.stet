@@ -45,6 +45,26 @@ pub fn describe(schedule: Schedule, scene: Scene) -> Text {
   sentences.join(" ")
 }
 
+// One way in which the real scene differs from the theory's. It's none if they look alike.
+pub fn contrast(schedule: Schedule, real: Scene, theory: Scene) -> Text? {
+  for car in CarName.all {
+    (seen, expected) = (real.cab(car), theory.cab(car))
+    if seen != expected {
+      return "{car.title} is {cab_state(seen)}, but your theory has it {cab_state(expected)}."
+    }
+  }
+
+  for i, passenger in schedule.passengers {
+    (seen, expected) = (real.places[i], theory.places[i])
+    if seen != expected {
+      name = passenger.guest.title
+      return "{name} is {whereabouts(passenger, seen)}, but your theory has {name} {whereabouts(passenger, expected)}."
+    }
+  }
+
+  none
+}
+
 fn cab_state(cab: Cab) -> Text {
   if cab.is_open { "open on {cab.floor}" } else { "shut on {cab.floor}" }
 }

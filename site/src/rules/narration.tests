@@ -18,3 +18,24 @@ test "each tick is told" {
     "Nothing moves.",
   ]
 }
+
+test "scenes have a contrast exactly when they differ" (
+  real: Policy,
+  theory: Policy,
+  trips: List<schedule.Trip>,
+) {
+  staged = Schedule.of(trips)
+  (one, other) = (building.replay(real, staged), building.replay(theory, staged))
+  for tick in 0..=one.last_tick() {
+    expect (contrast(staged, one.at(tick), other.at(tick)) is none)
+      == (one.at(tick) == other.at(tick))
+  }
+}
+
+test "a contrast can be about a passenger alone" {
+  open = Cab { floor: 4, is_open: true }
+  real = Scene { amber: open, jade: open, places: [:riding(:amber)] }
+  theory = Scene { ..real, places: [:riding(:jade)] }
+  expect contrast(Schedule.of([trip(0, 4, 1)]), real, theory)
+    == "Bea is in Amber, but your theory has Bea in Jade."
+}

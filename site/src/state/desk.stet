@@ -4,6 +4,7 @@ import ../rules/building
 import ../rules/cases
 import ../rules/dossier { Dossier }
 import ../rules/policy { Card }
+import ../rules/scene { first_difference }
 import ./staging
 
 live saved = storage.slot("dossiers", Map<Int, Dossier>(), on.outside_change: staging.forget())
@@ -12,6 +13,17 @@ pub live case = cases.numbered(1)
 pub live dossier = @saved.value.get(@case.number) else Dossier { staged: @case.opening }
 pub live staged = @dossier.staged
 pub live real_replay = building.replay(@case.real, @staged)
+
+pub live theory = @dossier.theory(@case)
+pub live theory_replay = @theory.map(policy => building.replay(policy, @staged))
+pub live cards_missing = @case.hidden.count(question => @dossier.card(question) is none)
+
+// The tick at which the theory parts from the real thing, on the staged schedule.
+pub live parting = if @theory_replay is some(other) {
+  first_difference(@real_replay, other)
+} else {
+  none
+}
 
 pub fn choose(card: Card) { change(it => it.choose(card)) }
 

@@ -1,4 +1,5 @@
 // The playhead, which the towers and the timeline share.
+import ../rules/laws
 import ./desk
 
 const tick_time = 500ms
@@ -6,9 +7,12 @@ const tick_time = 500ms
 var position: Size = 0
 pub var is_playing = false
 
-pub live last_tick = desk.real_replay.last_tick()
+pub live last_tick = max(desk.real_replay.last_tick(), desk.theory_replay?.last_tick() else 0)
 pub live tick = min(@position, @last_tick)
 pub live is_at_end = @tick == @last_tick
+
+// A parting is only pointed out once the playhead has reached it.
+pub live seen_parting = if desk.parting is some(parted) and parted <= @tick { parted } else { none }
 
 pub fn toggle() {
   if @is_at_end { @position = 0 }
@@ -25,7 +29,9 @@ pub fn seek(wanted: Int) {
 
 fn move_to(wanted: Int) {
   @position = wanted.clamp(0, @last_tick)
-  if @is_at_end { @is_playing = false }
+
+  // Staying past every end keeps a whole replay in view while the player tries other cards.
+  if @is_at_end { (@position, @is_playing) = (laws.deadline, false) }
 }
 
 task advance {

@@ -27,7 +27,7 @@ h3 { margin: 0; font: italic 400 1.08rem var(--font-heading); letter-spacing: 0;
 
 .habit {
   display: grid;
-  align-content: start;
+  place-content: start;
   gap: 0.3rem;
   min-height: 5.6rem;
   padding: 0.65rem 0.75rem;

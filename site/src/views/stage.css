@@ -1,13 +1,14 @@
 .stage {
   display: grid;
-  grid-template: "real theory chart" "controls controls controls" / 236px 236px minmax(0, 1fr);
+  grid-template: "real theory chart" "controls controls remarks" / 236px 236px minmax(0, 1fr);
   gap: 0.5rem 1rem;
 }
 
 figure { margin: 0; min-width: 0; }
 #real { grid-area: real; }
 .chart { grid-area: chart; }
-.controls { grid-area: controls; }
+.controls { grid-area: controls; align-self: start; padding-top: 0.3rem; }
+.remarks { grid-area: remarks; min-height: 2.7rem; }
 
 figcaption {
   height: 1.5rem;
@@ -20,12 +21,48 @@ figcaption {
   text-transform: uppercase;
 }
 
+#theory {
+  --wall: #10294a;
+  --trim: #7fb2e8;
+  --lamplight: transparent;
+  grid-area: theory;
+  position: relative;
+}
+#theory figcaption { color: var(--trim); }
+#theory.parted { --trim: var(--mismatch); --wall: #2c1d30; }
+
+.vacancy {
+  position: absolute;
+  inset: 42% 10% auto;
+  margin: 0;
+  padding: 0.8rem;
+  border: 1px dashed var(--trim);
+  border-radius: 8px;
+  background: var(--wall);
+  color: #cfe3fa;
+  font-size: 0.85rem;
+  text-align: center;
+}
+
+.chart figcaption { display: flex; justify-content: space-between; }
+.legend { display: flex; gap: 0.9rem; color: var(--muted-foreground); font-weight: 400; letter-spacing: 0; text-transform: none; }
+.legend i { display: inline-block; margin-right: 0.35rem; border-radius: 1rem; vertical-align: middle; }
+.legend .stop { width: 9px; height: 9px; background: currentColor; }
+.legend .wait { width: 18px; border-top: 3px dotted; border-radius: 0; }
+.legend .band { width: 22px; height: 10px; background: currentColor; opacity: 0.4; }
+
+.comparison { margin: 0; }
+.comparison :global(svg) { display: inline; margin-right: 0.3rem; vertical-align: -0.15em; }
+.mismatch { display: inline; color: var(--mismatch); font-weight: 600; }
+.match { color: var(--match); }
+
 /* In a narrow window the towers share a row, and shrink if they must. The timeline scrolls. */
 @media (width < 60rem) {
   .stage {
-    grid-template: "real theory" "controls controls" "chart chart" / repeat(2, minmax(0, 1fr));
+    grid-template: "real theory" "controls controls" "chart chart" "remarks remarks" / repeat(2, minmax(0, 1fr));
     gap: 0.6rem;
   }
 
+  .remarks { min-height: 4.2rem; }
   figure:not(.chart) { width: 100%; max-width: 236px; justify-self: center; }
 }

@@ -1,9 +1,11 @@
 // The tower and the timeline, side by side, with their floors lined up.
+import icons { Icon }
+import ../rules/narration
 import ../state/desk
 import ../state/playback
 import ./timeline { Timeline }
-import ./tower { Tower }
-import ./transport { Transport }
+import ./tower { EmptyTower, Tower }
+import ./transport { Commentary, Transport }
 
 pub view Stage() {
   <section class="stage" aria-label="The elevators">
@@ -15,10 +17,53 @@ pub view Stage() {
         scene={desk.real_replay.at(playback.tick)}
       />
     </figure>
+    <figure id="theory" class.parted={playback.seen_parting is not none}>
+      <figcaption>"Your theory"</figcaption>
+      <Blueprint/>
+    </figure>
     <figure class="chart">
-      <figcaption>"Timeline"</figcaption>
+      <figcaption>"Timeline" <Legend/></figcaption>
       <Timeline/>
     </figure>
     <div class="controls"><Transport/></div>
+    <div class="remarks">
+      <Commentary/>
+      <Comparison/>
+    </div>
   </section>
+}
+
+view Blueprint() {
+  if desk.theory_replay is some(replay) {
+    <Tower title="Your theory" schedule={desk.staged} scene={replay.at(playback.tick)}/>
+  } else {
+    <EmptyTower/>
+    <p class="vacancy">
+      "Choose {desk.cards_missing.with_noun("more card", "more cards")} below, and your theory will run here."
+    </p>
+  }
+}
+
+view Legend() {
+  <span class="legend">
+    <span><i class="stop"></i>"doors open"</span>
+    <span><i class="wait"></i>"waiting"</span>
+    if desk.theory is not none { <span><i class="band"></i>"your theory"</span> }
+  </span>
+}
+
+view Comparison() {
+  <p class="comparison" role="status">
+    if desk.theory_replay is some(replay) and desk.staged.size() > 0 {
+      if playback.seen_parting is some(tick) {
+        difference = narration.contrast(desk.staged, desk.real_replay.at(tick), replay.at(tick))
+        <button class="link mismatch" on.click={playback.seek(tick)}>
+          <Icon name={icons.split}/>"They part at tick {tick}."
+        </button>
+        " {difference else panic("scenes that differ have a contrast")}"
+      } else if playback.is_at_end {
+        <span class="match"><Icon name={icons.check}/>"Your theory matches on this schedule."</span>
+      }
+    }
+  </p>
 }

@@ -20,3 +20,4 @@ text { text-anchor: middle; }
 .glides { transition: transform var(--tick-time) linear; }
 .playhead { fill: var(--brass); stroke: var(--brass); opacity: 0.7; }
 .wait { stroke: var(--guest); stroke-width: 2.5; stroke-dasharray: 0 6; stroke-linecap: round; }
+.parting { fill: #ff7b7222; stroke: #ff7b7280; stroke-dasharray: 3 3; pointer-events: none; }

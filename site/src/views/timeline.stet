@@ -51,6 +51,7 @@ pub view Timeline() {
       on.pointerleave={@hovered = none}
     >
       <Grid columns={@columns}/>
+      if playback.seen_parting is some(tick) { <Parting tick={tick}/> }
       <text class="prompt" x={margin + 4} y="22">{prompt()}</text>
       <clipPath id="played">
         <rect
@@ -62,6 +63,9 @@ pub view Timeline() {
         />
       </clipPath>
       <g clip-path="url(#played)">
+        if desk.theory_replay is some(replay) {
+          <Traces class="theory" replay={replay} until={playback.tick}/>
+        }
         for i, passenger in desk.staged.passengers {
           <Wait passenger={passenger} journey={desk.real_replay.journey(i, playback.tick)}/>
         }
@@ -107,6 +111,16 @@ view Grid(columns: Int) {
       "{tick}"
     </text>
   }
+}
+
+view Parting(tick: Size) {
+  <rect
+    class="parting"
+    x={margin + tick * layout.tick_width}
+    y={roof_height}
+    width={layout.tick_width}
+    height={ground_level - roof_height}
+  />
 }
 
 // A dotted line for as long as a passenger has stood waiting.

@@ -28,7 +28,7 @@ text { text-anchor: middle; }
 .door {
   fill: #d8f0ff1f;
   stroke: var(--car);
-  stroke-opacity: 0.55;
+  stroke-opacity: 0.25;
   transform-box: fill-box;
   transition: transform calc(var(--tick-time) * 0.4);
 }

@@ -36,6 +36,10 @@ pub view Tower(title: Str, schedule: Schedule, scene: Scene) {
   </svg>
 }
 
+pub view EmptyTower() {
+  <svg class="tower" viewBox="0 0 {width} {picture_height}" aria-hidden="true"><Masonry/></svg>
+}
+
 view Masonry() {
   <path
     class="wall"

@@ -52,10 +52,13 @@ pub view Transport() {
       value={Int(playback.tick)}
       on.input={playback.seek(value)}
     />
-    // A screen reader couldn't keep up with a running replay, so it's only told of single steps.
-    <p class="commentary" aria-live={if playback.is_playing { "off" } else { "polite" }}>
-      <strong>"Tick {playback.tick}"</strong>
-      <span>{narration.events(desk.staged, desk.real_replay, playback.tick)}</span>
-    </p>
   </div>
+}
+
+pub view Commentary() {
+  // A screen reader couldn't keep up with a running replay, so it's only told of single steps.
+  <p class="commentary" aria-live={if playback.is_playing { "off" } else { "polite" }}>
+    <strong>"Tick {playback.tick}"</strong>
+    <span>{narration.events(desk.staged, desk.real_replay, playback.tick)}</span>
+  </p>
 }
