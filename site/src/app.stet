@@ -1,17 +1,20 @@
 import widgets/toasts
 import ./state/desk
 import ./views/board { Board }
+import ./views/briefing { Briefing }
+import ./views/notebook { Notebook }
 import ./views/passengers { Passengers }
 import ./views/stage { Stage }
 
 view Page() {
   <main class="dark">
-    <h1>{desk.case.name}</h1>
+    <Briefing/>
     <Stage/>
     <div class="workbench">
       <Passengers/>
       <Board key={desk.case.number}/>
     </div>
+    <Notebook/>
     <toasts.ToastList/>
   </main>
 }

@@ -36,3 +36,13 @@ pub fn choose(tab: BrowserTab, question: Str, card: Str) {
   tab.click(css(".slot small", text: question))
   tab.click(card)
 }
+
+// Stages one passenger at tick 0, in place of everyone else.
+pub fn stage_one(tab: BrowserTab, from: Int, to: Int) {
+  tab.click("Clear")
+  tab.click("Add a passenger")
+  tab.type("Bea's floor", "{from}")
+  tab.type("Bea's destination", "{to}")
+}
+
+pub fn suspects(tab: BrowserTab) -> Text { tab.texts(css(".suspects p")).join("") }

@@ -3,6 +3,7 @@ import storage
 import ../rules/building
 import ../rules/cases
 import ../rules/dossier { Dossier }
+import ../rules/evidence
 import ../rules/policy { Card }
 import ../rules/scene { first_difference }
 import ./staging
@@ -23,6 +24,13 @@ pub live parting = if @theory_replay is some(other) {
   first_difference(@real_replay, other)
 } else {
   none
+}
+
+pub live experiments = @dossier.experiments
+pub live suspects_left = evidence.suspects_left(@case.real, @case.suspects(), @experiments)
+
+pub fn record_experiment() {
+  if not @experiments.has(@staged) { change(it => it.record(copy it.staged)) }
 }
 
 pub fn choose(card: Card) { change(it => it.choose(card)) }

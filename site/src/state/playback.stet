@@ -30,6 +30,8 @@ pub fn seek(wanted: Int) {
 fn move_to(wanted: Int) {
   @position = wanted.clamp(0, @last_tick)
 
+  if @position >= desk.real_replay.last_tick() { desk.record_experiment() }
+
   // Staying past every end keeps a whole replay in view while the player tries other cards.
   if @is_at_end { (@position, @is_playing) = (laws.deadline, false) }
 }

@@ -8,7 +8,7 @@ import ./tower { EmptyTower, Tower }
 import ./transport { Commentary, Transport }
 
 pub view Stage() {
-  <section class="stage" aria-label="The elevators">
+  <section id="stage" class="stage" aria-label="The elevators">
     <figure id="real">
       <figcaption>"The real thing"</figcaption>
       <Tower

@@ -1,0 +1,14 @@
+import ./cases
+import ./schedule { trip }
+
+test "the hotel's opening settles where the cars wait, and a call on 4 settles the favorite" {
+  hotel = cases.numbered(1)
+  experiments = [hotel.opening, Schedule.of([trip(0, 1, 2)]), Schedule.of([trip(0, 4, 1)])]
+  expect suspects_left(hotel.real, hotel.suspects(), experiments) == [8, 2, 2, 1]
+}
+
+test "every story's opening leaves something for the player to stage" {
+  for story in cases.stories {
+    expect suspects_left(story.real, story.suspects(), [story.opening])[1] > 1
+  }
+}

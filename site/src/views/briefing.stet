@@ -1,0 +1,28 @@
+// The case's name and complaint, and how far the player has narrowed it down.
+import ../state/desk
+
+pub view Briefing() {
+  <header>
+    <hgroup>
+      <h1>{desk.case.name}</h1>
+      <p>"“{desk.case.complaint}”"</p>
+    </hgroup>
+    <Suspects/>
+  </header>
+}
+
+view Suspects() {
+  live total = desk.suspects_left[0]
+  live left = desk.suspects_left[desk.suspects_left.size - 1]
+
+  // Each halving of the suspects fills the same length of the bar.
+  live progress = 1.0 - F64(@left).ln() / F64(@total).ln()
+
+  <div class="suspects">
+    <p role="status">
+      <b>{@left.with_commas()}</b>
+      " of {@total.with_commas()} policies {if @left == 1 { "fits" } else { "fit" }} what you've seen"
+    </p>
+    <div class="bar"><div style.width="{(100.0 * @progress).round()}%"></div></div>
+  </div>
+}

@@ -1,0 +1,28 @@
+ol { display: grid; grid-template-columns: repeat(auto-fill, minmax(min(13rem, 45%), 1fr)); gap: 0.6rem; margin: 0; padding: 0; list-style: none; }
+ol:empty { display: none; }
+li { margin: 0; }
+
+button {
+  display: flex;
+  flex-wrap: wrap;
+  place-content: start space-between;
+  gap: 0.25rem 0.5rem;
+  width: 100%;
+  height: 100%;
+  padding: 0.55rem 0.65rem;
+  border: 1px solid var(--border);
+  border-radius: 8px;
+  background: var(--background);
+  font-size: 0.78rem;
+}
+button:hover, button[aria-current="true"] { border-color: var(--brass); }
+b { font: 700 0.98rem var(--font-heading); }
+
+.sketch { --trace-width: 5px; width: 100%; height: 6.2rem; }
+.floor { stroke: var(--border); stroke-width: 2; }
+.guest { fill: var(--guest); stroke: var(--guest); stroke-width: 3; }
+
+.yield { color: var(--muted-foreground); }
+.fit { display: flex; align-items: center; gap: 0.25rem; }
+.match { color: var(--match); }
+.mismatch { color: var(--mismatch); }

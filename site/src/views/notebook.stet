@@ -1,0 +1,83 @@
+// Every experiment so far, newest first, with what it ruled out and whether the theory explains it.
+import icons { Icon }
+import ../rules/building
+import ../rules/scene { Replay }
+import ../rules/schedule { Schedule, lobby, top_floor }
+import ../state/desk
+import ../state/playback
+import ../state/staging
+import ./layout { eye_level, ground_level, roof_height, tick_x }
+import ./traces { Traces }
+
+pub view Notebook() {
+  <section class="panel" aria-label="Notebook">
+    <header><h2>"Notebook"</h2></header>
+    if desk.experiments.is_empty() {
+      <p class="muted">
+        "Each schedule that you watch to the end is kept here, and checked against your theory."
+      </p>
+    }
+    <ol>
+      for i in reverse 0..desk.experiments.size key i {
+        <Entry
+          number={i + 1}
+          schedule={desk.experiments[i]}
+          ruled_out={desk.suspects_left[i] - desk.suspects_left[i + 1]}
+        />
+      }
+    </ol>
+  </section>
+}
+
+view Entry(number: Int, schedule: Schedule, ruled_out: Int) {
+  live seen = building.replay(desk.case.real, schedule)
+  live expected = desk.theory.map(theory => building.replay(theory, schedule))
+
+  fn open() {
+    staging.stage(schedule)
+    playback.seek(playback.last_tick)
+    Window.scroll_into_view("stage")
+  }
+
+  <li>
+    <button class="plain" aria-current={schedule == desk.staged} on.click={open()}>
+      <b>"Experiment {number}"</b>
+      <Sketch schedule={schedule} seen={@seen} expected={@expected}/>
+      <span class="yield">
+        if ruled_out == 0 { "Nothing new" } else { "Ruled out {ruled_out.with_commas()}" }
+      </span>
+      if @expected is some(expected) {
+        if scene.first_difference(@seen, expected) is some(tick) {
+          <span class="fit mismatch"><Icon name={icons.split}/>"Parts at tick {tick}"</span>
+        } else {
+          <span class="fit match"><Icon name={icons.check}/>"Fits your theory"</span>
+        }
+      }
+    </button>
+  </li>
+}
+
+// The timeline in miniature.
+view Sketch(schedule: Schedule, seen: Replay, expected: Replay?) {
+  live until = max(seen.last_tick(), expected?.last_tick() else 0)
+  live width = tick_x(max(@until, 14) + 1)
+
+  <svg
+    class="sketch"
+    viewBox="0 {roof_height} {@width} {ground_level - roof_height}"
+    aria-hidden="true"
+  >
+    for floor in lobby..=top_floor {
+      <line class="floor" x2={@width} y1={eye_level(floor)} y2={eye_level(floor)}/>
+    }
+    if expected is some(replay) { <Traces class="theory" replay={replay} until={@until}/> }
+    <Traces class="real" replay={seen} until={@until}/>
+    for passenger in schedule.passengers {
+      trip = passenger.trip
+      <g class="guest guest-{passenger.guest.name}" transform="translate({tick_x(trip.tick)} 0)">
+        <line y1={eye_level(trip.from)} y2={eye_level(trip.to)}/>
+        <circle cy={eye_level(trip.from)} r="13"/>
+      </g>
+    }
+  </svg>
+}

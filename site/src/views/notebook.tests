@@ -1,0 +1,44 @@
+import test_tabs { css, open_tab, wait }
+import ../helpers { choose, hotel_opening, stage_one, staged, suspects, tick, traced_floors }
+
+with test_tabs
+
+test "an experiment counts once it has been watched to the end, and only once" {
+  tab = open_tab("/")
+  tab.click("Run")
+  wait(8s)
+  expect suspects(tab) == "8 of 8 policies fit what you've seen"
+  wait(2s)
+  expect suspects(tab) == "2 of 8 policies fit what you've seen"
+  expect tab.attribute(css(".bar div"), "style") == "width: 67%;"
+  tab.click("Replay")
+  wait(10s)
+  expect tab.texts(css(".yield")) == ["Ruled out 6"]
+}
+
+test "each entry says what it ruled out, and whether the theory explains it" {
+  tab = open_tab("/")
+  tab.click("Skip to the end")
+  for floor in [1, 4] {
+    stage_one(tab, floor, 2)
+    tab.click("Skip to the end")
+  }
+
+  expect suspects(tab) == "1 of 8 policies fits what you've seen"
+  expect tab.texts(css(".yield")) == ["Ruled out 1", "Nothing new", "Ruled out 6"]
+  expect tab.count(css(".fit")) == 0
+
+  tab.click("Amber first")
+  choose(tab, "Waiting", "The middle")
+  expect tab.texts(css(".fit")) == ["Parts at tick 1", "Fits your theory", "Fits your theory"]
+  expect traced_floors(tab, "li:first-child .sketch .real .car-jade") == [6, 5, 4, 4, 3, 2, 2, 3, 4]
+  expect traced_floors(tab, "li:first-child .sketch .theory .car-jade") == List.filled(9, 6)
+}
+
+test "an entry goes back on the timeline, played out" {
+  tab = open_tab("/")
+  tab.click("Skip to the end")
+  tab.click("Clear")
+  tab.click(css("b", text: "Experiment 1"))
+  expect staged(tab) == hotel_opening and tick(tab) == "Tick 18"
+}
