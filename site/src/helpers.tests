@@ -46,3 +46,13 @@ pub fn stage_one(tab: BrowserTab, from: Int, to: Int) {
 }
 
 pub fn suspects(tab: BrowserTab) -> Text { tab.texts(css(".suspects p")).join("") }
+
+pub fn stars(tab: BrowserTab) -> Text {
+  tab.attribute(css(".stakes .stars"), "aria-label") else panic("the stars have no label")
+}
+
+pub fn solve_hotel(tab: BrowserTab) {
+  choose(tab, "Tied cars", "Jade first")
+  choose(tab, "Waiting", "The middle")
+  tab.click("Submit theory")
+}

@@ -4,8 +4,9 @@ import ../rules/building
 import ../rules/cases
 import ../rules/dossier { Dossier }
 import ../rules/evidence
-import ../rules/policy { Card }
+import ../rules/policy { Card, Policy }
 import ../rules/scene { first_difference }
+import ../rules/verdict { Verdict }
 import ./staging
 
 live saved = storage.slot("dossiers", Map<Int, Dossier>(), on.outside_change: staging.forget())
@@ -35,8 +36,13 @@ pub fn record_experiment() {
 
 pub fn choose(card: Card) { change(it => it.choose(card)) }
 
+pub fn submit(theory: Policy) -> Verdict {
+  real = @case.real
+  change(it => it.submit(real, theory))
+}
+
 // Changes the open case's dossier, and saves it.
-pub fn change(make_change: pure fn(edit Dossier)) {
+pub fn change<R: Owned>(make_change: pure fn(edit Dossier) -> R) -> R {
   (number, fresh) = (@case.number, Dossier { staged: @case.opening })
   @saved.change(all => make_change(edit all.get_or_insert(number, fresh)))
 }

@@ -6,6 +6,7 @@ const tick_time = 500ms
 
 var position: Size = 0
 pub var is_playing = false
+var pauses_at_parting = false
 
 pub live last_tick = max(desk.real_replay.last_tick(), desk.theory_replay?.last_tick() else 0)
 pub live tick = min(@position, @last_tick)
@@ -17,6 +18,11 @@ pub live seen_parting = if desk.parting is some(parted) and parted <= @tick { pa
 pub fn toggle() {
   if @is_at_end { @position = 0 }
   @is_playing = not @is_playing and @last_tick > 0
+  @pauses_at_parting = false
+}
+
+pub fn play_to_parting() {
+  (@position, @is_playing, @pauses_at_parting) = (0, true, true)
 }
 
 pub fn rewind() { (@position, @is_playing) = (0, false) }
@@ -42,5 +48,6 @@ task advance {
   loop {
     await sleep(tick_time)
     move_to(@tick + 1)
+    if @pauses_at_parting and @seen_parting is not none { @is_playing = false }
   }
 }

@@ -3,13 +3,14 @@ import icons { Icon }
 import widgets/tabs
 import ../rules/policy { Card, Question, cards_for }
 import ../state/desk
+import ./submit { Submit }
 import ./wording { asking, face_of }
 
 pub view Board() {
   var open = desk.case.hidden.first() else panic("every case hides something")
 
   <section class="panel" aria-label="Your theory">
-    <header><h2>"Your theory"</h2></header>
+    <header><h2>"Your theory"</h2><Submit/></header>
     <tabs.Tabs
       id="habits"
       class="slots"

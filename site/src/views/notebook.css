@@ -18,10 +18,6 @@ button {
 button:hover, button[aria-current="true"] { border-color: var(--brass); }
 b { font: 700 0.98rem var(--font-heading); }
 
-.sketch { --trace-width: 5px; width: 100%; height: 6.2rem; }
-.floor { stroke: var(--border); stroke-width: 2; }
-.guest { fill: var(--guest); stroke: var(--guest); stroke-width: 3; }
-
 .yield { color: var(--muted-foreground); }
 .fit { display: flex; align-items: center; gap: 0.25rem; }
 .match { color: var(--match); }

@@ -1,0 +1,106 @@
+// Sends the theory to the inspector, and shows what comes back.
+import icons { Icon }
+import widgets/dialog
+import ../rules/building
+import ../rules/narration
+import ../rules/policy { Policy, Question }
+import ../rules/verdict { Counterexample }
+import ../state/desk
+import ../state/playback
+import ../state/staging
+import ./sketch { Sketch }
+import ./stars { Stars }
+import ./wording { asking, face_of }
+
+type Reply = solved | rejected(Policy, Counterexample)
+
+pub view Submit() {
+  var reply: Reply? = none
+
+  fn submit() {
+    theory = desk.theory else return
+    @reply = match desk.submit(theory) {
+      :accepted => :solved
+      :rejected(shown) => :rejected(theory, shown)
+    }
+  }
+
+  <span class="stakes">
+    if desk.dossier.is_solved { "Solved" } else { "Worth" }
+    <Stars count={desk.dossier.stars()}/>
+  </span>
+  if desk.dossier.is_solved {
+    <button class="small" on.click={@reply = :solved}>"Read the policy"</button>
+  } else {
+    <button class="primary small" disabled={desk.theory is none} on.click={submit()}>
+      <Icon name={icons.stamp}/>"Submit theory"
+    </button>
+  }
+  match @reply {
+    none => {}
+    some(:solved) => <Solved on.close={@reply = none}/>
+    some(:rejected(theory, shown)) => <Rejected
+      theory={theory}
+      shown={shown}
+      on.close={@reply = none}
+    />
+  }
+}
+
+view Rejected(theory: Policy, shown: Counterexample, on.close) {
+  live seen = building.replay(desk.case.real, shown.schedule)
+  live expected = building.replay(theory, shown.schedule)
+  live contrast = narration.contrast(shown.schedule, @seen.at(shown.tick), @expected.at(shown.tick))
+
+  fn watch() {
+    staging.stage(shown.schedule)
+    playback.play_to_parting()
+    Window.scroll_into_view("stage")
+    on.close()
+  }
+
+  <dialog.Dialog class="reply" aria-label="Rejected" on.close={on.close()}>
+    <h2 class="stamp rejected">"Rejected"</h2>
+    <p>"The inspector tried your theory on this schedule, which is now in your notebook."</p>
+    <ul class="witnesses">
+      for passenger in shown.schedule.passengers {
+        trip = passenger.trip
+        <li class="guest-{passenger.guest.name}">
+          <b>{passenger.guest.title}</b>" calls at tick {trip.tick}, from {trip.from} to {trip.to}."
+        </li>
+      }
+    </ul>
+    <Sketch schedule={shown.schedule} seen={@seen} expected={@expected}/>
+    <p class="finding">
+      "At tick {shown.tick}, {@contrast else panic("scenes that differ have a contrast")}"
+    </p>
+    <footer>
+      <button on.click={on.close()}>"Back to my theory"</button>
+      <button class="primary" autofocus on.click={watch()}>
+        <Icon name={icons.play}/>"Watch it happen"
+      </button>
+    </footer>
+  </dialog.Dialog>
+}
+
+view Solved(on.close) {
+  <dialog.Dialog class="reply" aria-label="Solved" on.close={on.close()}>
+    <h2 class="stamp solved">"Declassified"</h2>
+    <p class="score"><Stars count={desk.dossier.stars()}/></p>
+    <p class="tally">
+      "{desk.case.name}, solved with {desk.dossier.rejected.size.with_noun("rejected theory", "rejected theories")}."
+    </p>
+    <dl>
+      for question in Question.all {
+        face = face_of(desk.case.real.card(question))
+        <div class.uncovered={desk.case.hidden.has(question)}>
+          <dt>{asking(question).label}</dt>
+          <dd><Icon name={face.icon}/>{face.title}</dd>
+        </div>
+      }
+    </dl>
+    <footer>
+      <button on.click={on.close()}>"Stay here"</button>
+    </footer>
+  </dialog.Dialog>
+}
