@@ -4,9 +4,11 @@
 
 :root {
   --font-heading: "Iowan Old Style", "Palatino Linotype", Palatino, Georgia, "Liberation Serif", serif;
-  --background: #0c1222;
-  --card: #141c31;
-  --popover: #141c31;
+
+  /* The page is always a night scene. The light colors are only for paper. */
+  --background: light-dark(#fff, #0c1222);
+  --card: light-dark(#fff, #141c31);
+  --popover: light-dark(#fff, #141c31);
   --border: #2a3553;
   --brass: #d9b36c;
   --mismatch: #ff7b72;
@@ -28,7 +30,7 @@
   :root { --tick-time: 0ms; }
 }
 
-main { display: grid; grid-template-columns: minmax(0, 1fr); gap: 1rem; max-width: 86rem; margin: 0 auto; padding: 0 1.25rem 3rem; }
+main { display: grid; grid-template-columns: minmax(0, 1fr); gap: 0.8rem; max-width: 86rem; margin: 0 auto; padding: 0 1.25rem 3rem; }
 
 .workbench { display: grid; grid-template-columns: 22rem minmax(0, 1fr); align-items: start; gap: 1rem; }
 

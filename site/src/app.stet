@@ -1,13 +1,19 @@
+import widgets/dialog
 import widgets/toasts
 import ./state/desk
 import ./views/board { Board }
 import ./views/briefing { Briefing }
+import ./views/masthead { Masthead }
 import ./views/notebook { Notebook }
 import ./views/passengers { Passengers }
 import ./views/stage { Stage }
 
 view Page() {
   <main class="dark">
+    <Masthead/>
+    if desk.is_lost {
+      <p class="alert warning">"There's no building at that address, so here is the first one."</p>
+    }
     <Briefing/>
     <Stage/>
     <div class="workbench">
@@ -15,6 +21,7 @@ view Page() {
       <Board key={desk.case.number}/>
     </div>
     <Notebook/>
+    <dialog.ConfirmDialog/>
     <toasts.ToastList/>
   </main>
 }

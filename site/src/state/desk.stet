@@ -1,7 +1,8 @@
 // The case that's open, the player's dossier on it, and what follows from those.
+import router
 import storage
 import ../rules/building
-import ../rules/cases
+import ../rules/cases { CaseNumber }
 import ../rules/dossier { Dossier }
 import ../rules/evidence
 import ../rules/policy { Card, Policy }
@@ -11,7 +12,12 @@ import ./staging
 
 live saved = storage.slot("dossiers", Map<Int, Dossier>(), on.outside_change: staging.forget())
 
-pub live case = cases.numbered(1)
+// The address names the case, as in ?case=3, so that Back works and a tower can be shared.
+live asked_for = router.query("case")
+live found = CaseNumber.of(@asked_for?.to_int() else 0)
+pub live is_lost = @asked_for is not none and @found is none
+
+pub live case = cases.numbered(@found else 1)
 pub live dossier = @saved.value.get(@case.number) else Dossier { staged: @case.opening }
 pub live staged = @dossier.staged
 pub live real_replay = building.replay(@case.real, @staged)
@@ -29,6 +35,37 @@ pub live parting = if @theory_replay is some(other) {
 
 pub live experiments = @dossier.experiments
 pub live suspects_left = evidence.suspects_left(@case.real, @case.suspects(), @experiments)
+
+task start_afresh {
+  restart on @case.number
+
+  staging.forget()
+}
+
+pub fn stars_won(number: Int) -> Int? {
+  kept = try @saved.value.get(number)
+  if kept.is_solved { kept.stars() } else { none }
+}
+
+// The next story that isn't solved yet, going round to the first if need be.
+pub live next_story: Int? = {
+  unsolved = cases.stories.map(story => Int(story.number)).filter(it => stars_won(it) is none)
+  if unsolved.first_where(it => it > @case.number) is some(later) {
+    later
+  } else {
+    unsolved.first()
+  }
+}
+
+pub fn open_random_tower() {
+  router.push("?case={cases.first_tower + Random.below(cases.tower_count)}")
+}
+
+pub fn start_over() {
+  fresh = Dossier { staged: @case.opening }
+  change(it => it = copy fresh)
+  staging.forget()
+}
 
 pub fn record_experiment() {
   if not @experiments.has(@staged) { change(it => it.record(copy it.staged)) }

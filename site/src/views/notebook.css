@@ -2,7 +2,7 @@ ol { display: grid; grid-template-columns: repeat(auto-fill, minmax(min(13rem, 4
 ol:empty { display: none; }
 li { margin: 0; }
 
-button {
+li button {
   display: flex;
   flex-wrap: wrap;
   place-content: start space-between;
@@ -15,7 +15,7 @@ button {
   background: var(--background);
   font-size: 0.78rem;
 }
-button:hover, button[aria-current="true"] { border-color: var(--brass); }
+li button:hover, li button[aria-current="true"] { border-color: var(--brass); }
 b { font: 700 0.98rem var(--font-heading); }
 
 .yield { color: var(--muted-foreground); }

@@ -1,5 +1,6 @@
 // Every experiment so far, newest first, with what it ruled out and whether the theory explains it.
 import icons { Icon }
+import widgets/dialog
 import ../rules/building
 import ../rules/scene
 import ../rules/schedule { Schedule }
@@ -10,7 +11,10 @@ import ./sketch { Sketch }
 
 pub view Notebook() {
   <section class="panel" aria-label="Notebook">
-    <header><h2>"Notebook"</h2></header>
+    <header>
+      <h2>"Notebook"</h2>
+      <button class="ghost small" on.click={start_over()}>"Start this case over"</button>
+    </header>
     if desk.experiments.is_empty() {
       <p class="muted">
         "Each schedule that you watch to the end is kept here, and checked against your theory."
@@ -26,6 +30,20 @@ pub view Notebook() {
       }
     </ol>
   </section>
+}
+
+action start_over() {
+  skip if running
+
+  number = desk.case.number
+  detail = "This erases its notebook, your theory and its stars."
+  is_sure = await dialog.confirm(
+    "Start this case over?",
+    detail: detail,
+    accept: "Start over",
+    is_destructive: true,
+  )
+  if is_sure and desk.case.number == number { desk.start_over() }
 }
 
 view Entry(number: Int, schedule: Schedule, ruled_out: Int) {

@@ -101,6 +101,13 @@ view Solved(on.close) {
     </dl>
     <footer>
       <button on.click={on.close()}>"Stay here"</button>
+      if desk.next_story is some(number) {
+        <a class="button primary" href="?case={number}" autofocus>"Next building"</a>
+      } else {
+        <button class="primary" autofocus on.click={desk.open_random_tower()}>
+          "Try a random tower"
+        </button>
+      }
     </footer>
   </dialog.Dialog>
 }

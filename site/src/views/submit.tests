@@ -63,5 +63,5 @@ test "the right theory solves the case for good, and its policy can be read agai
   tab.reload()
   tab.click("Read the policy")
   expect tab.texts(css(".uncovered dd")) == ["Jade first", "The middle"]
-  expect tab.attribute(css(".score .stars"), "aria-label") == "3 of 3 stars"
+  expect tab.attribute(css("dialog .stars"), "aria-label") == "3 of 3 stars"
 }

@@ -1,0 +1,81 @@
+import json
+import test_tabs { css, open_tab, wait }
+import ../helpers { choose, hotel_opening, solve_hotel, staged, stars, suspects, tick }
+import ../rules/cases
+import ../rules/dossier { Dossier }
+import ../rules/policy { Policy }
+import ./wording { asking, face_of }
+
+with test_tabs
+
+test "each building keeps its own work, and starts with the playhead and Undo at rest" {
+  tab = open_tab("/")
+  tab.click("Remove Dot")
+  tab.click("Jade first")
+  tab.click("Run")
+  wait(2s)
+  tab.click("Pell & Daughters")
+  wait(2s)
+  expect tab.texts(css("h1")) == ["Pell & Daughters"] and tick(tab) == "Tick 0"
+  expect staged(tab) == ["Bea 0: 1 to 4", "Cal 1: 7 to 3"] and tab.is_disabled("Undo")
+  expect tab.texts(css(".slot b"))[..2] == ["?", "?"]
+
+  tab.back()
+  expect staged(tab) == hotel_opening[..2] and tab.texts(css(".slot b"))[1] == "Jade first"
+}
+
+test "every story can be solved with the cards on the page, and leads to the next" {
+  set_time_limit(120s)
+  tab = open_tab("/")
+  for story in cases.stories {
+    expect tab.texts(css("h1")) == [story.name]
+    for question in story.hidden {
+      choose(tab, asking(question).label, face_of(story.real.card(question)).title)
+    }
+
+    tab.click("Submit theory")
+    tab.click(if story.number < 8 { "Next building" } else { "Try a random tower" })
+  }
+
+  expect tab.count(css("nav a.solved")) == 8 and tab.count(css("dialog")) == 0
+  expect suspects(tab) == "1,536 of 1,536 policies fit what you've seen"
+}
+
+test "a building's button shows the stars that were won there" {
+  tab = open_tab("/")
+  dossier = Dossier { staged: cases.stories[2].opening, rejected: [Policy {}], is_solved: true }
+  tab.store(:local, "dossiers", json.encode(Map.of([3], number => (number, dossier))))
+  tab.reload()
+  expect tab.attribute(css("nav a.solved"), "aria-label")
+    == "St. Odile's Infirmary, solved with 2 of 3 stars"
+  expect tab.count(css("nav .won")) == 2
+}
+
+test "a random tower's address opens the same tower for a friend" {
+  tab = open_tab("/")
+  tab.click("Random tower")
+  friend = open_tab(tab.address(), browser: "friend")
+  expect friend.texts(css("h1")) == tab.texts(css("h1")) and tab.has_text(css("h1"), "Tower ")
+}
+
+test "an address that names no case says so, and opens the first" {
+  tab = open_tab(each("/?case=9", "/?case=lift", "/?case=99999999999999999999999"))
+  expect tab.count(css(".alert")) == 1 and tab.texts(css("h1")) == ["The Marlowe Hotel"]
+  tab.click("Pell & Daughters")
+  expect tab.count(css(".alert")) == 0
+}
+
+test "starting over asks first" {
+  tab = open_tab("/")
+  tab.click("Skip to the end")
+  solve_hotel(tab)
+  tab.click("Stay here")
+  tab.click("Start this case over")
+  tab.click("Cancel")
+  expect tab.count(css("nav a.solved")) == 1
+
+  tab.click("Start this case over")
+  tab.click("Start over")
+  expect tab.count(css("nav a.solved")) == 0 and tab.count(css(".yield")) == 0
+  expect tab.is_disabled("Submit theory") and stars(tab) == "3 of 3 stars"
+}
