@@ -1,15 +1,17 @@
 import widgets/dialog
 import widgets/toasts
 import ./state/desk
+import ./state/keys
 import ./views/board { Board }
 import ./views/briefing { Briefing }
+import ./views/help { Help }
 import ./views/masthead { Masthead }
 import ./views/notebook { Notebook }
 import ./views/passengers { Passengers }
 import ./views/stage { Stage }
 
 view Page() {
-  <main class="dark">
+  <main class="dark" on.keydown={keys.press(event)}>
     <Masthead/>
     if desk.is_lost {
       <p class="alert warning">"There's no building at that address, so here is the first one."</p>
@@ -21,6 +23,7 @@ view Page() {
       <Board key={desk.case.number}/>
     </div>
     <Notebook/>
+    if keys.shows_help { <Help on.close={keys.show_help(false)}/> }
     <dialog.ConfirmDialog/>
     <toasts.ToastList/>
   </main>

@@ -1,5 +1,5 @@
 import test_tabs { css, open_tab, wait }
-import ./helpers { tick, tower }
+import ./helpers { staged, tick, tower }
 
 with test_tabs
 
@@ -55,4 +55,52 @@ test "stepping pauses, and stays within the replay" {
 
   // Amber lets Dot out on 7 at tick 15, and is back on the middle floor at tick 18.
   expect tick(tab) == "Tick 17"
+}
+
+test "a newcomer is told what to do, until they've run an experiment" {
+  tab = open_tab("/")
+  expect tab.is_visible("Why did the elevator do that?")
+  tab.click("Skip to the end")
+  tab.click("Back one tick")
+  tab.reload()
+  expect not tab.is_visible("Why did the elevator do that?")
+}
+
+test "the keys do what the help sheet says" {
+  tab = open_tab("/")
+  for key in [".", ".", ".", ","] { tab.press(key) }
+  expect tick(tab) == "Tick 2"
+  tab.press("r")
+  wait(1100ms)
+  tab.press("r")
+  wait(1s)
+  expect tick(tab) == "Tick 4"
+  tab.press("e")
+  expect tick(tab) == "Tick 18"
+
+  tab.press("a")
+  tab.press("ctrl+z")
+  expect staged(tab).size == 3
+  tab.press("ctrl+shift+z")
+  expect staged(tab).size == 4
+
+  tab.press("?")
+  tab.press("a")
+  expect tab.is_visible("True in every building") and staged(tab).size == 4
+  tab.click("Got it")
+  expect not tab.is_visible("True in every building")
+}
+
+test "the page fits windows of every size" {
+  tab = open_tab("/")
+  tab.resize(each(340, 390, 768, 980, 1280), 800)
+  for _ in 0..3 { tab.click("Add a passenger") }
+  tab.click("Skip to the end")
+  expect not tab.overflows_horizontally(css("html"))
+}
+
+test "random use breaks nothing" {
+  set_time_limit(120s)
+  tab = open_tab(each("/", "/?case=8"))
+  tab.run_random_steps(120)
 }

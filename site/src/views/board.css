@@ -1,4 +1,4 @@
-.slots { display: grid; grid-template-columns: repeat(auto-fit, minmax(6.4rem, 1fr)); gap: 0.35rem; margin: 0; padding: 0; border: 0; box-shadow: none; overflow: visible; }
+.slots { display: grid; grid-template-columns: repeat(auto-fit, minmax(4.7rem, 1fr)); gap: 0.35rem; margin: 0; padding: 0; border: 0; box-shadow: none; overflow: visible; }
 .slots :global([role="tab"]) { display: block; height: auto; margin: 0; padding: 0; border: 0; border-radius: 7px; box-shadow: none; white-space: normal; }
 .slots :global([role="tab"]::after) { content: none; }
 

@@ -26,5 +26,6 @@ a[aria-current] { box-shadow: 0 0 0 2px var(--background), 0 0 0 3.5px var(--bra
 .score { position: absolute; top: calc(100% + 2px); display: flex; font-size: 0.5rem; }
 
 @media (width < 60rem) {
+  .brand { font-size: 1.02rem; letter-spacing: 0; }
   nav { order: 1; flex: 1 0 100%; justify-content: center; margin: 0; }
 }

@@ -2,6 +2,7 @@
 import icons { Icon }
 import ../rules/cases
 import ../state/desk
+import ../state/keys
 import ./stars { Stars }
 
 pub view Masthead() {
@@ -18,8 +19,11 @@ pub view Masthead() {
         <FloorButton number={story.number} name={story.name}/>
       }
     </nav>
-    <button class="ghost small" on.click={desk.open_random_tower()}>
-      <Icon name={icons.dices}/>"Random tower"
+    <button class="ghost small" aria-label="Random tower" on.click={desk.open_random_tower()}>
+      <Icon name={icons.dices}/><span class="wide-only">"Random tower"</span>
+    </button>
+    <button class="ghost small" aria-label="How to play" on.click={keys.show_help(true)}>
+      <Icon name={icons.circle_question_mark}/><span class="wide-only">"How to play"</span>
     </button>
   </header>
 }

@@ -56,10 +56,19 @@ figcaption {
 .mismatch { display: inline; color: var(--mismatch); font-weight: 600; }
 .match { color: var(--match); }
 
+/* The welcome fills the timeline's empty end if there's room, and otherwise goes below the stage. */
+.welcome { grid-column: 1 / -1; padding: 0.9rem 1rem; border: 1px solid #d9b36c66; border-radius: 10px; background: var(--background); }
+.welcome h2 { margin: 0; font: italic 400 1.2rem var(--font-heading); }
+
+@media (width >= 76rem) {
+  .welcome { z-index: 1; grid-area: chart; place-self: center end; width: min(21rem, 100% - 420px); margin-right: 1.1rem; }
+  .welcome.under-way { display: none; }
+}
+
 /* In a narrow window the towers share a row, and shrink if they must. The timeline scrolls. */
 @media (width < 60rem) {
   .stage {
-    grid-template: "real theory" "controls controls" "chart chart" "remarks remarks" / repeat(2, minmax(0, 1fr));
+    grid-template: "real theory" "controls controls" "chart chart" "remarks remarks" / minmax(0, 1fr) minmax(0, 1fr);
     gap: 0.6rem;
   }
 

@@ -3,6 +3,7 @@ import icons { Icon }
 import ../rules/narration
 import ../state/desk
 import ../state/playback
+import ./help { Steps }
 import ./timeline { Timeline }
 import ./tower { EmptyTower, Tower }
 import ./transport { Commentary, Transport }
@@ -30,6 +31,12 @@ pub view Stage() {
       <Commentary/>
       <Comparison/>
     </div>
+    if desk.case.number == 1 and desk.experiments.is_empty() {
+      <aside class="welcome" class.under-way={playback.tick > 0}>
+        <h2>"Why did the elevator do that?"</h2>
+        <Steps/>
+      </aside>
+    }
   </section>
 }
 

@@ -4,7 +4,7 @@
 
 .reply .stamp {
   width: fit-content;
-  margin: 0.4rem auto 0.6rem;
+  margin: 0.4rem auto 1.1rem;
   padding: 0.15rem 1rem;
   border: 4px double;
   border-radius: 6px;
@@ -16,15 +16,15 @@
 .rejected, .finding { color: var(--mismatch); }
 .solved { color: var(--match); }
 
-.witnesses { padding: 0; list-style: none; }
+.reply .witnesses { margin: 0.7rem 0; padding: 0; list-style: none; }
 .witnesses b { color: var(--guest); }
 
 .score, .tally { text-align: center; }
 .score { font-size: 2rem; line-height: 1; }
 
-dl { display: grid; grid-template-columns: 1fr; gap: 0; }
-dl div { display: flex; justify-content: space-between; padding: 0.35rem 0; border-top: 1px solid var(--border); color: var(--muted-foreground); }
-dt, dd { margin: 0; font-weight: 400; }
+.reply dl { margin-top: 0.9rem; display: grid; grid-template-columns: 1fr; gap: 0; }
+dl div { display: flex; align-items: center; justify-content: space-between; padding: 0.35rem 0; border-top: 1px solid var(--border); color: var(--muted-foreground); }
+dt, dd { margin: 0; padding: 0; font-weight: 400; }
 dd { display: flex; align-items: center; gap: 0.45rem; }
 .uncovered dd { color: var(--brass); font-weight: 600; }
 

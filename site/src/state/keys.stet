@@ -1,0 +1,36 @@
+// The keyboard's shortcuts. The help sheet lists the same commands that the keys run.
+import widgets/shortcuts { Command }
+import ./playback
+import ./staging
+
+pub type Shortcut = run | back | forward | finish | add | undo | redo | help
+
+pub const commands: List<Command<Shortcut>> = [
+  Command { id: :run, label: "Run or pause", keys: "r" },
+  Command { id: :back, label: "Back one tick", keys: "," },
+  Command { id: :forward, label: "Forward one tick", keys: "." },
+  Command { id: :finish, label: "Skip to the end", keys: "e" },
+  Command { id: :add, label: "Add a passenger", keys: "a" },
+  Command { id: :undo, label: "Undo a change of passengers", keys: "mod+z" },
+  Command { id: :redo, label: "Redo it", keys: "mod+shift+z" },
+  Command { id: :help, label: "How to play", keys: "?" },
+]
+
+var listener = shortcuts.Listener()
+pub var shows_help = false
+
+pub fn show_help(is_shown: Bool) { @shows_help = is_shown }
+
+pub fn press(key: KeyEvent) {
+  shortcut = @listener.press(key, commands) else return
+  match shortcut {
+    :run => playback.toggle()
+    :back => playback.seek(playback.tick - 1)
+    :forward => playback.seek(playback.tick + 1)
+    :finish => playback.seek(playback.last_tick)
+    :add => staging.add_passenger()
+    :undo => staging.go_back()
+    :redo => staging.go_forward()
+    :help => show_help(true)
+  }
+}

@@ -1,0 +1,43 @@
+// How to play, and the rules that every building shares, which no card gives.
+import widgets/dialog
+import widgets/shortcuts
+import ../state/keys
+
+pub view Steps() {
+  <ol class="steps">
+    <li><b>"Stage"</b>" a few passengers on the timeline."</li>
+    <li><b>"Run"</b>" them, and watch the cars give their secret habits away."</li>
+    <li><b>"Choose"</b>" habit cards until your theory moves just like the real thing."</li>
+    <li><b>"Submit"</b>" it. If it's wrong, you're shown where, and it costs a star."</li>
+  </ol>
+}
+
+pub view Help(on.close) {
+  <dialog.Dialog class="help" aria-label="How to play" on.close={on.close()}>
+    <h2 tabindex="-1" autofocus>"How to play"</h2>
+    <Steps/>
+    <h3>"True in every building"</h3>
+    <ul>
+      <li>
+        "In one tick, a car moves one floor, opens its doors or stands still. Nothing is left to chance."
+      </li>
+      <li>
+        "Each call is given to one car straight away, and that passenger won't board the other. Calls in the same tick are given out in alphabetical order."
+      </li>
+      <li>
+        "A car's stops are the floors where its passengers wait or want to get out. It chooses one, and keeps to it until its doors next open."
+      </li>
+      <li>
+        "In choosing, a stop on its own floor always wins. Then Direction counts, then Next stop, and then Tied stops."
+      </li>
+      <li>"Open doors let all of that car's passengers in or out on that floor."</li>
+      <li>
+        "A car with no stops forgets its direction. It doesn't go home until it has done a job, and a new call cuts the trip home short."
+      </li>
+      <li>"Everyone gets there in the end."</li>
+    </ul>
+    <h3>"Keys"</h3>
+    <shortcuts.Sheet commands={keys.commands}/>
+    <footer><button class="primary" on.click={on.close()}>"Got it"</button></footer>
+  </dialog.Dialog>
+}
