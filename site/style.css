@@ -32,7 +32,8 @@
 
 main { display: grid; grid-template-columns: minmax(0, 1fr); gap: 0.8rem; max-width: 86rem; margin: 0 auto; padding: 0 1.25rem 3rem; }
 
-.workbench { display: grid; grid-template-columns: 22rem minmax(0, 1fr); align-items: start; gap: 1rem; }
+.workbench { display: grid; grid-template-columns: 22rem minmax(0, 1fr); grid-template-rows: auto 1fr; align-items: start; gap: 1rem; }
+.workbench > :first-child { grid-row: span 2; }
 
 .panel {
   display: flex;

@@ -21,8 +21,8 @@ view Page() {
     <div class="workbench">
       <Passengers/>
       <Board key={desk.case.number}/>
+      <Notebook/>
     </div>
-    <Notebook/>
     if keys.shows_help { <Help on.close={keys.show_help(false)}/> }
     <dialog.ConfirmDialog/>
     <toasts.ToastList/>

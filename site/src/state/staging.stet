@@ -1,6 +1,6 @@
 // Changes to the staged schedule. Each can be undone, and sends the playhead back to the start.
 import extra/undo
-import ../rules/schedule { Guest, Schedule, Trip, lobby, top_floor, trip }
+import ../rules/schedule { Guest, Schedule, Trip, last_call_tick, lobby, top_floor, trip }
 import ./desk
 import ./playback
 
@@ -21,9 +21,14 @@ pub fn put(guest: Guest, journey: Trip) {
   stage(schedule)
 }
 
+// The newcomer gets the first tick that nobody has, so as not to hide anyone on the timeline.
 pub fn add_passenger() {
   guest = desk.staged.free_guest() else return
-  put(guest, trip(0, lobby, top_floor))
+  for tick in 0..=last_call_tick {
+    if desk.staged.passengers.all(other => other.trip.tick != tick) {
+      return put(guest, trip(tick, lobby, top_floor))
+    }
+  }
 }
 
 pub fn remove(guest: Guest) {

@@ -1,4 +1,4 @@
-ol { display: grid; grid-template-columns: repeat(auto-fill, minmax(min(13rem, 45%), 1fr)); gap: 0.6rem; margin: 0; padding: 0; list-style: none; }
+ol { display: grid; grid-template-columns: repeat(auto-fill, minmax(min(12rem, 45%), 1fr)); gap: 0.6rem; margin: 0; padding: 0; list-style: none; }
 ol:empty { display: none; }
 li { margin: 0; }
 

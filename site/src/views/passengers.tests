@@ -12,7 +12,7 @@ test "passengers can be added, changed and removed, and are still there after a 
   tab.click("Add a passenger")
   tab.type("Cal's floor", "4")
   tab.reload()
-  expect staged(tab) == ["Bea 0: 1 to 6", "Cal 0: 4 to 7", "Dot 11: 3 to 7"]
+  expect staged(tab) == ["Bea 0: 1 to 6", "Cal 1: 4 to 7", "Dot 11: 3 to 7"]
 }
 
 test "a trip can't end where it starts, so it turns around" {

@@ -41,5 +41,6 @@ test "at the end, another card shows its whole replay at once" {
   tab.click("Skip to the end")
   expect tick(tab) == "Tick 18" and tab.is_visible("Your theory matches on this schedule.")
   tab.click("The lobby")
+  expect tab.value("Tick") == "21"
   expect tick(tab) == "Tick 21" and not tab.is_visible("Your theory matches on this schedule.")
 }

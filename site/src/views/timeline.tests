@@ -27,3 +27,11 @@ test "a passenger stands at their tick and floor, and points to their destinatio
   expect tab.attribute(css(".token.guest-cal .body"), "cy") == "64"
   expect tab.attribute(css(".token.guest-cal path"), "d") == "M 0 304 l 5.5 -10 h -11 Z"
 }
+
+test "a timeline that's wider than the window scrolls to keep the playhead in view" {
+  tab = open_tab("/")
+  tab.resize(390, 800)
+  tab.click("Skip to the end")
+  now = tab.bounding_box(css(".label.now"))
+  expect tab.texts(css(".label.now")) == ["18"] and 0.0 < now.x < 380.0
+}
