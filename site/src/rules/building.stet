@@ -28,6 +28,7 @@ pub fn replay(policy: Policy, schedule: Schedule) -> Replay {
 
   // Nobody waits forever: the replay ends in time, and everyone has been delivered when it does.
   claim terminates
+  claim never panics
   claim result.last_tick() <= laws.deadline
   claim every place in result.scenes[result.last_tick()].places { place == :delivered }
 

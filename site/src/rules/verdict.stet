@@ -45,6 +45,8 @@ spec fn looks_different(real: Policy, theory: Policy, schedule: Schedule, tick: 
 }
 
 pub fn judge(real: Policy, theory: Policy) -> Verdict {
+  claim terminates
+  claim never panics
   claim match result {
     :rejected(shown) =>
       shown.schedule.size() <= 3 and looks_different(real, theory, shown.schedule, shown.tick)
