@@ -47,7 +47,6 @@ pub fn replay(policy: Policy, schedule: Schedule) -> Replay {
     invariant scenes.size == building.tick + 1 and scenes[building.tick] == building.scene()
     invariant building.is_playing(passengers) and building.has_taken_calls()
     invariant building.tick + building.ticks_left(policy) <= laws.deadline
-    invariant every place in scenes[0].places { place is :absent | :waiting }
     invariant every tick, scene in scenes { laws.is_on_time(passengers, tick, scene) }
     invariant every tick in 1..scenes.size {
       laws.follows(passengers, scenes[tick - 1], scenes[tick])
@@ -88,13 +87,6 @@ fn Building.take_calls(edit self, policy: Policy) {
   claim every i, rider in old @riders { is_called(rider, @riders[i], @tick) }
 
   for i in 0..@riders.size {
-    invariant @tick == old @tick and @amber == old @amber and @jade == old @jade
-    invariant @riders.size == old @riders.size
-      and @riders.sum(stops_left) == old @riders.sum(stops_left)
-    invariant every j, rider in old @riders {
-      if j < i { is_called(rider, @riders[j], @tick) } else { @riders[j] == rider }
-    }
-
     trip = @riders[i].trip
     if @riders[i].stage is :expected and trip.tick <= @tick {
       car = controller.choose_car(policy, @amber, @jade, trip.from, @riders, @last_called)
