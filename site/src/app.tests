@@ -104,3 +104,14 @@ test "random use breaks nothing" {
   tab = open_tab(each("/", "/?case=8"))
   tab.run_random_steps(120)
 }
+
+test "passengers show where they're going, queue apart, and end up there" {
+  tab = open_tab("/")
+  tab.type("Cal's tick", "0")
+  tab.type("Cal's floor", "1")
+  expect tab.texts(css("#real .destination")) == ["5", "2", "7"]
+  expect tab.attribute(css("#real .guest-bea"), "style") == "transform: translate(86px, 376px);"
+  expect tab.attribute(css("#real .guest-cal"), "style") == "transform: translate(73px, 376px);"
+  tab.click("Skip to the end")
+  expect tab.attribute(css("#real .guest-bea"), "style") == "transform: translate(210px, 184px);"
+}

@@ -133,3 +133,15 @@ test "nothing moves after a replay's last tick" (policy: Policy, trips: List<Tri
     expect building.scene() == played.at(tick)
   }
 }
+
+test "a car's load counts the people aboard" {
+  expect carriers(Policy { dispatch: :least_busy }, [trip(0, 2, 7), trip(2, 1, 2)]) == "AJ"
+}
+
+test "only an express carries a passenger past their floor" {
+  trips = [trip(0, 2, 7), trip(0, 2, 4)]
+  policy = Policy { priority: :farthest }
+  expect amber_stops(Policy { ..policy, on_the_way: :anyone }, trips) == [2, 4, 7]
+  expect amber_stops(Policy { ..policy, on_the_way: :same_way }, trips) == [2, 4, 7]
+  expect amber_stops(Policy { ..policy, on_the_way: :express }, trips) == [2, 7, 4]
+}

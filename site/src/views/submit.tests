@@ -1,5 +1,5 @@
 import test_tabs { BrowserTab, css, open_tab, wait }
-import ../helpers { choose, hotel_opening, solve_hotel, staged, stars, tick, tower }
+import ../helpers { choose, hotel_opening, solve_hotel, staged, stars, tick, tower, traced_floors }
 
 with test_tabs
 
@@ -21,6 +21,8 @@ test "a rejection gives a short schedule, and plays it up to the difference" {
   expect tab.texts(css(".witnesses li")) == ["Bea calls at tick 0, from 2 to 1."]
   expect tab.texts(css(".finding"))
     == ["At tick 4, Amber is shut on 2, but your theory has it shut on 1."]
+  expect traced_floors(tab, "dialog .real .car-amber") == [2, 2, 1, 1, 2, 3, 4]
+  expect traced_floors(tab, "dialog .theory .car-amber") == [2, 2, 1, 1, 1, 1, 1]
 
   tab.click("Watch it happen")
   wait(10s)

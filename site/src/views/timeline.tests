@@ -35,3 +35,13 @@ test "a timeline that's wider than the window scrolls to keep the playhead in vi
   now = tab.bounding_box(css(".label.now"))
   expect tab.texts(css(".label.now")) == ["18"] and 0.0 < now.x < 380.0
 }
+
+test "passengers in one cell are fanned out, so that each can be seen and dragged" {
+  tab = open_tab("/")
+  tab.type("Cal's tick", "0")
+  tab.type("Cal's floor", "1")
+  expect tab.attribute(css(".token.guest-bea"), "transform") == "translate(31 0)"
+  expect tab.attribute(css(".token.guest-cal"), "transform") == "translate(43 0)"
+  expect tab.attribute(css(".token.guest-bea .body"), "cy") == "344"
+  expect tab.attribute(css(".token.guest-cal .body"), "cy") == "360"
+}
