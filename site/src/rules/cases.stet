@@ -77,7 +77,7 @@ pub const stories: List<Case> = [
       parking: :lobby,
     },
     hidden: [:dispatch, :priority, :on_the_way],
-    opening: Schedule.of([trip(0, 7, 1), trip(1, 1, 6)]),
+    opening: Schedule.of([trip(0, 6, 1), trip(1, 7, 3)]),
   },
   Case {
     number: 6,
@@ -85,7 +85,7 @@ pub const stories: List<Case> = [
     complaint: "I asked for the next floor and was given a tour.",
     real: Policy { priority: :farthest, stop_tie: :lower, on_the_way: :same_way, parking: :middle },
     hidden: [:momentum, :priority, :stop_tie, :on_the_way],
-    opening: Schedule.of([trip(0, 1, 3), trip(1, 6, 2)]),
+    opening: Schedule.of([trip(0, 2, 1), trip(0, 2, 6)]),
   },
   Case {
     number: 7,

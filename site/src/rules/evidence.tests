@@ -7,8 +7,10 @@ test "the hotel's opening settles where the cars wait, and a call on 4 settles t
   expect suspects_left(hotel.real, hotel.suspects(), experiments) == [8, 2, 2, 1]
 }
 
-test "every story's opening leaves something for the player to stage" {
+test "every story's opening gives something away, and leaves something for the player to stage" {
   for story in cases.stories {
-    expect suspects_left(story.real, story.suspects(), [story.opening])[1] > 1
+    if story.opening.size() == 0 { continue }
+    counts = suspects_left(story.real, story.suspects(), [story.opening])
+    expect 1 < counts[1] < counts[0]
   }
 }
