@@ -1,5 +1,6 @@
 import widgets/dialog
 import widgets/toasts
+import widgets/tooltips
 import ./state/desk
 import ./state/keys
 import ./views/board { Board }
@@ -26,5 +27,6 @@ view Page() {
     if keys.shows_help { <Help on.close={keys.show_help(false)}/> }
     <dialog.ConfirmDialog/>
     <toasts.ToastList/>
+    <tooltips.Tooltips/>
   </main>
 }

@@ -34,7 +34,7 @@ view FloorButton(number: Int, name: Str) {
 
   <a
     href="?case={number}"
-    title={name}
+    data-tip={name}
     aria-label={if @stars is some(count) { "{name}, solved with {count} of 3 stars" } else { name }}
     aria-current={if desk.case.number == number { "page" }}
     class.solved={@stars is not none}

@@ -79,3 +79,10 @@ test "starting over asks first" {
   expect tab.count(css("nav a.solved")) == 0 and tab.count(css(".yield")) == 0
   expect tab.is_disabled("Submit theory") and stars(tab) == "3 of 3 stars"
 }
+
+test "resting on a building's button gives its name" {
+  tab = open_tab("/")
+  tab.hover("The Grand Meridian")
+  wait(1s)
+  expect tab.texts(css("[role=tooltip]")) == ["The Grand Meridian"]
+}

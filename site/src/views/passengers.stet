@@ -13,6 +13,7 @@ pub view Passengers() {
       <button
         class="ghost icon small"
         aria-label="Undo"
+        data-tip="Undo"
         disabled={not staging.can_undo}
         on.click={staging.go_back()}
       >
@@ -21,6 +22,7 @@ pub view Passengers() {
       <button
         class="ghost icon small"
         aria-label="Redo"
+        data-tip="Redo"
         disabled={not staging.can_redo}
         on.click={staging.go_forward()}
       >

@@ -21,6 +21,7 @@ pub view Transport() {
       <button
         class="ghost icon"
         aria-label="Back one tick"
+        data-tip="Back one tick"
         disabled={@is_empty}
         on.click={playback.seek(playback.tick - 1)}
       >
@@ -29,6 +30,7 @@ pub view Transport() {
       <button
         class="ghost icon"
         aria-label="Forward one tick"
+        data-tip="Forward one tick"
         disabled={@is_empty}
         on.click={playback.seek(playback.tick + 1)}
       >
@@ -37,6 +39,7 @@ pub view Transport() {
       <button
         class="ghost icon"
         aria-label="Skip to the end"
+        data-tip="Skip to the end"
         disabled={@is_empty}
         on.click={playback.seek(playback.last_tick)}
       >
