@@ -1,6 +1,7 @@
 // The controller's decisions, each of which follows the habits of a policy. They only choose.
 // building.stet carries out what they choose, and sees to it that everyone gets served.
 import ./policy { CarName, Policy }
+import ./rulebook
 import ./schedule { Floor, Trip, lobby, middle_floor, top_floor }
 
 pub type Direction = up | down
@@ -60,6 +61,9 @@ pub fn choose_car(
   riders: [Rider],
   last_called: CarName?,
 ) -> CarName {
+  proved require amber.name == :amber and jade.name == :jade
+  claim result == rulebook.car_for(policy, amber, jade, call, riders, last_called)
+
   for_amber = reluctance(policy, amber, call, riders, last_called)
   for_jade = reluctance(policy, jade, call, riders, last_called)
   if for_amber == for_jade {
@@ -87,6 +91,8 @@ fn rank(policy: Policy, car: Car, trip: Trip, stop: Floor) -> (Bool, Bool, Int, 
 }
 
 pub fn choose_stop(policy: Policy, car: Car, riders: [Rider]) -> Floor? {
+  claim result == rulebook.next_stop(policy, car, riders)
+
   // A car with passengers always sets out for one of them, whatever its habits.
   claim match result {
     some(stop) => any rider in riders { rider.stop_for(car.name) == stop }
@@ -94,7 +100,20 @@ pub fn choose_stop(policy: Policy, car: Car, riders: [Rider]) -> Floor? {
   }
 
   var best: Floor? = none, best_rank = (true, true, 0, 0)
-  for rider in riders {
+  for at, rider in riders {
+    invariant match best {
+      some(floor) => any chosen in riders[..at] {
+        chosen.stop_for(car.name) == floor and best_rank == rank(policy, car, chosen.trip, floor)
+      }
+      none => true
+    }
+
+    invariant every other in riders[..at] {
+      if other.stop_for(car.name) is some(floor) {
+        best is not none and best_rank <= rank(policy, car, other.trip, floor)
+      }
+    }
+
     stop = rider.stop_for(car.name) else continue
     stop_rank = rank(policy, car, rider.trip, stop)
     if best is none or stop_rank < best_rank { (best, best_rank) = (some(stop), stop_rank) }
@@ -105,6 +124,8 @@ pub fn choose_stop(policy: Policy, car: Car, riders: [Rider]) -> Floor? {
 
 // Whether a car that's bound for `target` breaks its journey on the floor that it has reached.
 pub fn stops_on_the_way(policy: Policy, car: Car, target: Floor, rider: Rider) -> Bool {
+  claim result == rulebook.breaks_journey(policy, car, target, rider)
+
   if rider.stop_for(car.name) != car.floor { return false }
   match policy.on_the_way {
     :anyone => true
@@ -116,6 +137,8 @@ pub fn stops_on_the_way(policy: Policy, car: Car, target: Floor, rider: Rider) -
 
 // Where a car with nothing to do wants to wait. It stays where it began until its first job.
 pub fn home(policy: Policy, car: Car) -> Floor {
+  claim result == rulebook.waiting_floor(policy, car)
+
   if not car.has_worked { return car.floor }
   match policy.parking {
     :stays => car.floor
