@@ -2,10 +2,12 @@
 import ./controller { Car, Rider, direction, distance }
 import ./laws
 import ./policy { CarName, Policy }
+import ./rulebook { World, shows, world_at }
 import ./scene { Cab, Place, Replay, Scene }
 import ./schedule { Floor, Passenger, Schedule, last_call_tick }
 
 part progress
+part rest
 
 // The cars start either side of the middle floor, and away from every home, so that ties are easy
 // to stage and every way of parking shows.
@@ -26,6 +28,10 @@ type Building {
 pub fn replay(policy: Policy, schedule: Schedule) -> Replay {
   spec passengers = schedule.passengers
 
+  // It shows just what the cards and the shared rules call for, at every tick. That includes all
+  // the ticks after its last, so nothing would have moved if it had gone on.
+  claim every tick: Size { shows(result.at(tick), world_at(policy, passengers, tick)) }
+
   // Nobody waits forever: the replay ends in time, and everyone has been delivered when it does.
   claim terminates
   claim never panics
@@ -45,6 +51,8 @@ pub fn replay(policy: Policy, schedule: Schedule) -> Replay {
   var scenes: List<Scene> = [building.scene()]
   while not building.is_at_rest(policy) {
     invariant scenes.size == building.tick + 1 and scenes[building.tick] == building.scene()
+    invariant building.world() == world_at(policy, passengers, building.tick)
+    invariant every tick, scene in scenes { shows(scene, world_at(policy, passengers, tick)) }
     invariant building.is_playing(passengers) and building.has_taken_calls()
     invariant building.tick + building.ticks_left(policy) <= laws.deadline
     invariant every tick, scene in scenes { laws.is_on_time(passengers, tick, scene) }
@@ -58,11 +66,19 @@ pub fn replay(policy: Policy, schedule: Schedule) -> Replay {
     scenes.push(building.scene())
   }
 
+  prove is_still(policy, building.world(), building.tick)
+  prove every tick: Size {
+    if tick >= building.tick { shows(building.scene(), world_at(policy, passengers, tick)) }
+  } by {
+    stays_still(policy, passengers, building.scene(), building.tick, tick)
+  }
+
   Replay { scenes }
 }
 
 fn Building.advance(edit self, policy: Policy) {
   proved require @has_taken_calls() and not @is_at_rest(policy)
+  claim @world() == rulebook.next_world(policy, old @world(), @tick)
   claim @tick == old @tick + 1 and @has_taken_calls()
   claim 0 <= @ticks_left(policy) < old @ticks_left(policy)
   claim @riders.size == old @riders.size
@@ -82,11 +98,15 @@ fn Building.advance(edit self, policy: Policy) {
 
 // Gives each new call to a car, for good. Calls in the same tick go in alphabetical order.
 fn Building.take_calls(edit self, policy: Policy) {
+  proved require every rider in @riders { (rider.stage is :expected) == (@tick <= rider.trip.tick) }
+  claim @world() == rulebook.called(policy, old @world(), @tick, @riders.size)
   claim @tick == old @tick and @amber == old @amber and @jade == old @jade
   claim @riders.size == old @riders.size and @riders.sum(stops_left) == old @riders.sum(stops_left)
   claim every i, rider in old @riders { is_called(rider, @riders[i], @tick) }
 
   for i in 0..@riders.size {
+    invariant @world() == rulebook.called(policy, old @world(), @tick, i)
+
     trip = @riders[i].trip
     if @riders[i].stage is :expected and trip.tick <= @tick {
       car = controller.choose_car(policy, @amber, @jade, trip.from, @riders, @last_called)
@@ -100,6 +120,8 @@ fn Building.take_calls(edit self, policy: Policy) {
 fn drive(policy: Policy, edit car: Car, edit riders: List<Rider>) {
   proved require has_real_target(car, riders)
   spec is_busy = any rider in old riders { rider.stop_for(old car.name) is not none }
+  claim car == rulebook.moved(policy, old car, old riders)
+  claim riders == rulebook.all_served(old riders, car)
   claim car.name == old car.name and has_real_target(car, riders)
   claim laws.is_lawful_move(cab_of(old car), cab_of(car))
   claim riders.size == old riders.size

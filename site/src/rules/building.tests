@@ -64,6 +64,23 @@ test "a car forgets its direction once it has had nothing to do" {
   expect amber_stops(policy, trips) == [2, 3, 2, 1, 4, 5]
 }
 
+test "a car keeps its direction through a stop on the way" {
+  // Cal gets in on the way, and wants a floor that's nearer than Bea's, but behind the car.
+  policy = Policy { dispatch: :zones, momentum: :finishes }
+  expect amber_stops(policy, [trip(0, 2, 7), trip(2, 3, 1)]) == [2, 3, 7, 1]
+  expect path(policy, [trip(0, 6, 1), trip(2, 5, 7)], :jade).starts_with("6 6* 5 5* 4 3 2 1 1* 2")
+}
+
+test "a trip home gives a car no direction" {
+  // Amber is on 2 and on its way down to the lobby when it's called to 1 and 3, so the tie decides.
+  trips = [trip(0, 2, 5), trip(8, 1, 2), trip(8, 3, 2)]
+  expect amber_stops(Policy { momentum: :finishes, parking: :lobby }, trips)[..3] == [2, 5, 3]
+}
+
+test "a car keeps to the stop that it chose when a better one turns up behind it" (policy: Policy) {
+  expect amber_stops(policy, [trip(0, 2, 7), trip(2, 1, 2)]) == [2, 7, 1, 2]
+}
+
 test "each priority picks a different stop" {
   // At tick 4 Amber is on 4, with stops on 6 (the oldest), 3, 1 and 2 (the newest).
   trips = [trip(0, 4, 6), trip(1, 3, 4), trip(1, 1, 4), trip(2, 2, 4)]

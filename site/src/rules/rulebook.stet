@@ -1,9 +1,10 @@
 // The game as the player is told it: the 21 cards, and the rules on the "How to play" sheet.
 // controller.stet and building.stet are proved to follow it. It shares their types but none of
 // their functions or constants, so that a slip in one of those can't change both sides.
-import ./controller { Car, Rider }
+import ./controller { Car, Direction, Rider }
 import ./policy { CarName, Policy }
-import ./schedule { Floor }
+import ./scene { Cab, Place, Scene }
+import ./schedule { Floor, Passenger }
 
 // "A car's stops are the floors where its passengers wait or want to get out."
 pub spec fn stop_of(rider: Rider, car: CarName) -> Floor? {
@@ -95,4 +96,99 @@ pub spec fn waiting_floor(policy: Policy, car: Car) -> Floor {
     :ends if car.has_worked => if car.name == :amber { 1 } else { 7 }
     else => car.floor
   }
+}
+
+// The building at one tick, with all that the cars have in mind.
+pub spec data World { amber: Car, jade: Car, riders: List<Rider>, last_called: CarName? }
+
+// A car "chooses one, and keeps to it until its doors next open."
+spec fn bound_for(policy: Policy, car: Car, riders: [Rider]) -> Floor? {
+  if car.target is none { next_stop(policy, car, riders) } else { car.target }
+}
+
+spec fn toward(from: Floor, to: Floor) -> Floor { to.clamp(from - 1, from + 1) }
+
+// "In one tick, a car moves one floor, opens its doors or stands still."
+pub spec fn moved(policy: Policy, car: Car, riders: [Rider]) -> Car {
+  target = bound_for(policy, car, riders) else {
+    // "A car with no stops forgets its direction." Nothing else makes it forget, not even a stop.
+    floor = toward(car.floor, waiting_floor(policy, car))
+    return Car { ..car, floor, is_open: false, heading: none }
+  }
+
+  if car.floor == target or any rider in riders { breaks_journey(policy, car, target, rider) } {
+    return Car { ..car, is_open: true, target: none, has_worked: true }
+  }
+
+  heading: Direction = if target > car.floor { :up } else { :down }
+  Car { ..car, floor: toward(car.floor, target), is_open: false, target, heading }
+}
+
+// "Open doors let all of that car's passengers in or out on that floor."
+spec fn served(rider: Rider, car: Car) -> Rider {
+  if not car.is_open or stop_of(rider, car.name) != car.floor { return rider }
+  Rider { ..rider, stage: if rider.stage is :riding(_) { :delivered } else { :riding(car.name) } }
+}
+
+pub spec fn all_served(riders: [Rider], car: Car) -> [Rider] {
+  riders.map(rider => served(rider, car))
+}
+
+// "Each call is given to one car straight away. Calls in the same tick are given out in
+// alphabetical order." This gives out those of the first `count` riders.
+pub spec fn called(policy: Policy, world: World, tick: Int, count: Int) -> World {
+  require 0 <= count <= world.riders.size
+  claim result.riders.size == world.riders.size
+  claim result.amber == world.amber and result.jade == world.jade
+
+  if count == 0 { return world }
+  var next = called(policy, world, tick, count - 1)
+  rider = next.riders[count - 1]
+  if rider.trip.tick != tick { return next }
+  car = car_for(policy, next.amber, next.jade, rider.trip.from, next.riders, next.last_called)
+  next.riders[count - 1] = Rider { ..rider, stage: :waiting(car) }
+  next.last_called = car
+  next
+}
+
+// The cars start shut on 2 and 6, and have no direction.
+pub spec fn first_world(policy: Policy, passengers: [Passenger]) -> World {
+  empty = World {
+    amber: Car { name: :amber, floor: 2 },
+    jade: Car { name: :jade, floor: 6 },
+    riders: passengers.map(passenger => Rider { trip: passenger.trip }),
+    last_called: none,
+  }
+
+  called(policy, empty, 0, passengers.size)
+}
+
+// The cars move before the tick's calls are given out.
+pub spec fn next_world(policy: Policy, before: World, tick: Int) -> World {
+  amber = moved(policy, before.amber, before.riders)
+  after_amber = all_served(before.riders, amber)
+  jade = moved(policy, before.jade, after_amber)
+  riders = all_served(after_amber, jade)
+  called(policy, World { ..before, amber, jade, riders }, tick, riders.size)
+}
+
+// The rules never stop, so there's a world for every tick, however long after the last passenger.
+pub spec fn world_at(policy: Policy, passengers: [Passenger], tick: Int) -> World {
+  if tick <= 0 { return first_world(policy, passengers) }
+  next_world(policy, world_at(policy, passengers, tick - 1), tick)
+}
+
+// All that can be seen through the glass.
+pub spec fn shows(scene: Scene, world: World) -> Bool {
+  scene.amber == Cab { floor: world.amber.floor, is_open: world.amber.is_open }
+    and scene.jade == Cab { floor: world.jade.floor, is_open: world.jade.is_open }
+    and scene.places.size == world.riders.size
+    and every i, rider in world.riders {
+      scene.places[i] == match rider.stage {
+        :expected => Place.absent
+        :waiting(_) => Place.waiting
+        :riding(car) => Place.riding(car)
+        :delivered => Place.delivered
+      }
+    }
 }
