@@ -1,6 +1,6 @@
 // The buildings to investigate: eight that hide more and more of their policy, and then a numbered
 // tower for every policy that there is.
-import ./policy { Policy, Question, all_policies }
+import ./policy { Policy, Question, all_policies, copies }
 import ./schedule { Schedule, trip }
 
 pub const last_story = 8
@@ -10,16 +10,17 @@ pub const tower_count = 1536
 pub type CaseNumber = Int
   where 1 <= it <= last_story or first_tower <= it < first_tower + tower_count
 
-pub data Case {
-  key number: CaseNumber,
-  name: Text,
-  complaint: Text,
-  real: Policy,
+pub type Case {
+  pub readonly key number: CaseNumber,
+  pub readonly name: Text,
+  pub readonly complaint: Text,
+  pub readonly real: Policy,
   // The answers to the other questions are shown to the player from the start.
-  hidden: List<Question>,
+  pub readonly hidden: List<Question>,
   // The passengers who are already staged when the case is first opened.
-  opening: Schedule,
+  pub readonly opening: Schedule,
 }
+  claim @hidden.all_distinct(question => question)
 
 pub const stories: List<Case> = [
   Case {
@@ -136,4 +137,10 @@ pub fn numbered(number: CaseNumber) -> Case {
 }
 
 // Every policy that agrees with what the player is told at the start.
-pub fn Case.suspects(self) -> List<Policy> { @real.variations(@hidden) }
+pub fn Case.suspects(self) -> List<Policy> {
+  claim every policy: Policy {
+    copies(result, policy) == if @real.agrees_with(policy, @hidden) { 1 } else { 0 }
+  }
+
+  @real.variations(@hidden)
+}

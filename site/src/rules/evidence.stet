@@ -1,30 +1,77 @@
 // How much the player's experiments have ruled out.
 import ./building { replay }
 import ./policy { Policy }
+import ./rulebook
 import ./scene { first_difference }
 import ./schedule { Schedule }
 
+// Nobody could tell the suspect from the real policy on this schedule, however long they watched.
+spec fn fits(real: Policy, suspect: Policy, schedule: Schedule) -> Bool {
+  opaque
+  every tick: Size { rulebook.look_alike(real, suspect, schedule, tick) }
+}
+
+spec fn fits_all(real: Policy, suspect: Policy, experiments: [Schedule]) -> Bool {
+  every schedule in experiments { fits(real, suspect, schedule) }
+}
+
 // The suspects that look just like the real policy on a schedule.
 fn survivors(real: Policy, suspects: [Policy], schedule: Schedule) -> List<Policy> {
+  claim result == suspects.filter(suspect => fits(real, suspect, schedule))
+
   // No experiment rules out the truth.
   claim if suspects.has(real) { result.has(real) }
 
   seen = replay(real, schedule)
-  suspects.filter(suspect => first_difference(seen, replay(suspect, schedule)) is none)
+  var left = List<Policy>()
+  for suspect in suspects {
+    is_alike = first_difference(seen, replay(suspect, schedule)) is none
+    prove is_alike == fits(real, suspect, schedule)
+    if is_alike { left.push(suspect) }
+  }
+
+  left
 }
 
 // How many suspects there were at first, and then after each experiment.
 pub fn suspects_left(real: Policy, suspects: [Policy], experiments: [Schedule]) -> List<Size> {
   claim result.size == experiments.size + 1
+  claim every done, count in result {
+    count == suspects.count(suspect => fits_all(real, suspect, experiments[..done]))
+  }
+
+  // The notebook never says that an experiment ruled out fewer than none, or that nothing fits.
+  claim every done in 1..result.size { result[done] <= result[done - 1] }
   claim if suspects.has(real) {
     every count in result { count >= 1 }
   }
 
   var left: List<Policy> = suspects, counts: List<Size> = [suspects.size]
-  for schedule in experiments {
+  for at, schedule in experiments {
+    invariant left == suspects.filter(suspect => fits_all(real, suspect, experiments[..at]))
+    invariant counts.size == at + 1 and every done, count in counts {
+      count == suspects.count(suspect => fits_all(real, suspect, experiments[..done]))
+    }
+
+    proof one_more_experiment(real, suspects, experiments, at)
+
     left = survivors(real, left, schedule)
     counts.push(left.size)
   }
 
   counts
+}
+
+proof fn one_more_experiment(real: Policy, suspects: [Policy], experiments: [Schedule], at: Int) {
+  require 0 <= at < experiments.size
+
+  spec before = suspects.filter(suspect => fits_all(real, suspect, experiments[..at]))
+  claim before.filter(suspect => fits(real, suspect, experiments[at]))
+    == suspects.filter(suspect => fits_all(real, suspect, experiments[..at + 1]))
+
+  if suspects.last() is some(last) {
+    one_more_experiment(real, suspects[..suspects.size - 1], experiments, at)
+    prove fits_all(real, last, experiments[..at + 1])
+      == (fits_all(real, last, experiments[..at]) and fits(real, last, experiments[at]))
+  }
 }

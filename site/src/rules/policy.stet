@@ -1,6 +1,8 @@
 // A policy is seven habits. Each answers one question about the controller, and is shown as a card.
 import json { Json }
 
+part copies
+
 pub table CarName | title: Str | other: CarName {
   amber           | "Amber"    | :jade
   jade            | "Jade"     | :amber
@@ -90,14 +92,47 @@ pub fn Policy.playing(self, card: Card) -> Policy {
   }
 }
 
-// Every policy that differs from this one at most in its answers to these questions.
+pub spec fn Policy.agrees_with(self, other: Policy, except: [Question]) -> Bool {
+  every question: Question {
+    except.has(question) or @card(question) == other.card(question)
+  }
+}
+
+pub spec fn copies(policies: [Policy], wanted: Policy) -> Int { policies.count(it => it == wanted) }
+
+// Every policy that differs from this one at most in its answers to these questions, once each.
 pub fn Policy.variations(self, questions: [Question]) -> List<Policy> {
+  proved require questions.all_distinct(question => question)
+  claim every other: Policy {
+    copies(result, other) == if @agrees_with(other, questions) { 1 } else { 0 }
+  }
+
   var found: List<Policy> = [self]
-  for question in questions {
-    found = found.flat_map(policy => cards_for(question).map(card => policy.playing(card)))
+  for at, question in questions {
+    invariant every other: Policy {
+      copies(found, other) == if @agrees_with(other, questions[..at]) { 1 } else { 0 }
+    }
+
+    prove every other: Policy {
+      copies(found.flat_map(policy => policy.answers(question)), other)
+        == if @agrees_with(other, questions[..at + 1]) { 1 } else { 0 }
+    } by {
+      one_more_question(self, found, questions[..at], question, other)
+    }
+
+    found = found.flat_map(policy => policy.answers(question))
   }
 
   found
 }
 
-pub fn all_policies() -> List<Policy> { Policy {}.variations(Question.all) }
+// This policy with each card for one question.
+fn Policy.answers(self, question: Question) -> List<Policy> {
+  cards_for(question).map(card => @playing(card))
+}
+
+pub fn all_policies() -> List<Policy> {
+  claim every policy: Policy { copies(result, policy) == 1 }
+
+  Policy {}.variations(Question.all)
+}

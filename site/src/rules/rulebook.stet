@@ -4,7 +4,7 @@
 import ./controller { Car, Direction, Rider }
 import ./policy { CarName, Policy }
 import ./scene { Cab, Place, Scene }
-import ./schedule { Floor, Passenger }
+import ./schedule { Floor, Passenger, Schedule }
 
 // "A car's stops are the floors where its passengers wait or want to get out."
 pub spec fn stop_of(rider: Rider, car: CarName) -> Floor? {
@@ -179,16 +179,26 @@ pub spec fn world_at(policy: Policy, passengers: [Passenger], tick: Int) -> Worl
 }
 
 // All that can be seen through the glass.
+spec data Sight { amber: Cab, jade: Cab, places: List<Place> }
+
+spec fn sight(world: World) -> Sight {
+  Sight {
+    amber: Cab { floor: world.amber.floor, is_open: world.amber.is_open },
+    jade: Cab { floor: world.jade.floor, is_open: world.jade.is_open },
+    places: world.riders.map(rider => match rider.stage {
+      :expected => Place.absent
+      :waiting(_) => Place.waiting
+      :riding(car) => Place.riding(car)
+      :delivered => Place.delivered
+    }),
+  }
+}
+
 pub spec fn shows(scene: Scene, world: World) -> Bool {
-  scene.amber == Cab { floor: world.amber.floor, is_open: world.amber.is_open }
-    and scene.jade == Cab { floor: world.jade.floor, is_open: world.jade.is_open }
-    and scene.places.size == world.riders.size
-    and every i, rider in world.riders {
-      scene.places[i] == match rider.stage {
-        :expected => Place.absent
-        :waiting(_) => Place.waiting
-        :riding(car) => Place.riding(car)
-        :delivered => Place.delivered
-      }
-    }
+  sight(world) == Sight { amber: scene.amber, jade: scene.jade, places: scene.places }
+}
+
+pub spec fn look_alike(one: Policy, other: Policy, schedule: Schedule, tick: Int) -> Bool {
+  passengers = schedule.passengers
+  sight(world_at(one, passengers, tick)) == sight(world_at(other, passengers, tick))
 }

@@ -42,3 +42,23 @@ test "an entry goes back on the timeline, played out" {
   tab.click(css("b", text: "Experiment 1"))
   expect staged(tab) == hotel_opening and tick(tab) == "Tick 18"
 }
+
+test "a later building has its own count, which another building's experiments leave alone" {
+  tab = open_tab("/?case=7")
+  tab.click("Skip to the end")
+  expect suspects(tab) == "48 of 256 policies fit what you've seen"
+
+  tab.click("The Ministry of Elevators")
+  expect suspects(tab) == "1,536 of 1,536 policies fit what you've seen"
+  tab.click("Add a passenger")
+  stage_one(tab, 4, 1)
+  tab.click("Skip to the end")
+  expect suspects(tab) == "576 of 1,536 policies fit what you've seen"
+  expect tab.texts(css(".yield")) == ["Ruled out 960"]
+
+  tab.click("First Provident Trust")
+  stage_one(tab, 4, 1)
+  tab.click("Skip to the end")
+  expect suspects(tab) == "32 of 256 policies fit what you've seen"
+  expect tab.texts(css(".yield")) == ["Ruled out 16", "Ruled out 208"]
+}
