@@ -120,9 +120,13 @@ pub const stories: List<Case> = [
 ]
 
 pub fn numbered(number: CaseNumber) -> Case {
+  // Work is saved under the case's number, so no case may answer to another's.
+  claim result.number == number
+
   if number <= last_story { return stories[number - 1] }
 
   // 953 shares no factor with the count, so each tower gets its own policy, unlike its neighbor's.
+  // Shared addresses and saved notebooks depend on it, and on the order of all_policies.
   real = all_policies()[number * 953 % tower_count]
   complaint =
     "Nobody has ever seen the manual for this one. Send the address to a friend, and race."

@@ -86,3 +86,35 @@ test "resting on a building's button gives its name" {
   wait(1s)
   expect tab.texts(css("[role=tooltip]")) == ["The Grand Meridian"]
 }
+
+// This is written out as the first version saved it, and not made by today's code.
+const saved_tower = `
+  [[1234,{
+  "staged":{"passengers":[{"guest":"dot","trip":{"tick":11,"from":5,"to":2}}]},
+  "cards":[{"dispatch":"take_turns"},{"favorite":"jade"},{"momentum":"finishes"},
+    {"priority":"nearest"},{"stop_tie":"higher"},{"on_the_way":"anyone"},{"parking":"middle"}],
+  "experiments":[
+    {"passengers":[{"guest":"bea","trip":{"tick":0,"from":4,"to":1}}]},
+    {"passengers":[{"guest":"bea","trip":{"tick":0,"from":2,"to":7}},
+      {"guest":"cal","trip":{"tick":2,"from":3,"to":1}}]}],
+  "rejected":[{"dispatch":"closest","favorite":"amber","momentum":"turns","priority":"nearest",
+    "stop_tie":"higher","on_the_way":"anyone","parking":"stays"}],
+  "is_solved":false}]]
+  `
+
+test "a notebook that was saved earlier still describes its tower, and its theory solves it" {
+  tab = open_tab("/?case=1234")
+  tab.store(:local, "dossiers", saved_tower)
+  tab.reload()
+  expect tab.texts(css("h1")) == ["Tower 1234"] and staged(tab) == ["Dot 11: 5 to 2"]
+  expect suspects(tab) == "96 of 1,536 policies fit what you've seen"
+  expect tab.texts(css(".yield")) == ["Ruled out 96", "Ruled out 1,344"]
+  expect tab.texts(css(".fit")) == ["Fits your theory", "Fits your theory"]
+
+  tab.click("Submit theory")
+  expect tab.texts(css(".tally")) == ["Tower 1234, solved with 1 rejected theory."]
+  expect tab.texts(css(".uncovered dd")) == [
+    "Take turns", "Jade first", "Finishes its run", "Nearest stop", "Higher floor",
+    "Stops for anyone", "The middle",
+  ]
+}
