@@ -1,11 +1,15 @@
 // Judges a theory by how it behaves. The judge never compares cards: it can only reject a theory by
 // producing a short schedule on which the theory and the real controller look different.
 import ./building { replay }
-import ./policy { Policy }
-import ./scene { first_difference }
+import ./policy { Policy, all_policies, copies }
+import ./rulebook
+import ./scene { Scene, first_difference }
 import ./schedule { Schedule, trip }
 
+part decisive
+
 const max_short_passengers = 3
+const last_short_tick = 8
 
 pub type ShortSchedule = Schedule where it.size() <= max_short_passengers
 
@@ -13,7 +17,7 @@ pub data Counterexample { schedule: ShortSchedule, tick: Size }
 pub type Verdict = accepted | rejected(Counterexample)
 
 // These were picked by a greedy search, until no two policies behaved alike on all of them.
-// verdict.tests checks that this is still so.
+// decisive.stet shows that this is still so.
 const probes: List<ShortSchedule> = [
   Schedule.of([trip(0, 5, 2)]),
   Schedule.of([trip(0, 2, 1)]),
@@ -40,8 +44,23 @@ const probes: List<ShortSchedule> = [
   Schedule.of([trip(0, 6, 7), trip(0, 5, 2), trip(1, 3, 2)]),
 ]
 
-spec fn looks_different(real: Policy, theory: Policy, schedule: Schedule, tick: Size) -> Bool {
-  replay(real, schedule).at(tick) != replay(theory, schedule).at(tick)
+// The judge's claims are in the rulebook's terms, and hold just as well of the replays on the page.
+pub proof fn replays_show_each_difference(
+  real: Policy,
+  theory: Policy,
+  schedule: Schedule,
+  tick: Size,
+) {
+  claim (replay(real, schedule).at(tick) == replay(theory, schedule).at(tick))
+    == rulebook.look_alike(real, theory, schedule, tick)
+}
+
+// The page pauses at the first difference, so that has to be the one that a rejection names.
+spec fn parts_at(real: Policy, theory: Policy, shown: Counterexample) -> Bool {
+  not rulebook.look_alike(real, theory, shown.schedule, shown.tick)
+    and every earlier in 0..shown.tick {
+      rulebook.look_alike(real, theory, shown.schedule, earlier)
+    }
 }
 
 pub fn judge(real: Policy, theory: Policy) -> Verdict {
@@ -49,20 +68,33 @@ pub fn judge(real: Policy, theory: Policy) -> Verdict {
   claim never panics
   claim match result {
     :rejected(shown) =>
-      shown.schedule.size() <= 3 and looks_different(real, theory, shown.schedule, shown.tick)
+      shown.schedule.size() <= 3 and shown.tick <= 8 and parts_at(real, theory, shown)
     :accepted => every probe in probes {
-      every tick: Size { not looks_different(real, theory, probe, tick) }
+      every tick in 0..=last_short_tick { rulebook.look_alike(real, theory, probe, tick) }
     }
   }
 
   // A player who has found the real policy is never told that they're wrong.
   claim if theory == real { result is :accepted }
 
+  // Nobody else is told that they're right. `probes_are_decisive` shows that the condition holds.
+  claim if are_decisive(probes) and result is :accepted { theory == real }
+
   var best: Counterexample? = none
-  for probe in probes {
-    found = simplify(real, theory, try_schedule(real, theory, probe) else continue)
-    if best is some(kept) and kept.length() <= found.length() { continue }
-    best = found
+  for at, probe in probes {
+    invariant if best is some(kept) { kept.tick <= 8 and parts_at(real, theory, kept) }
+    invariant best is not none or every tried in probes[..at] {
+      every tick in 0..=last_short_tick { rulebook.look_alike(real, theory, tried, tick) }
+    }
+
+    found = try_schedule(real, theory, probe) else continue
+
+    // With fewer passengers the difference can come too late, and then they're all needed.
+    simplest = simplify(real, theory, found)
+    shown = if simplest.tick <= last_short_tick { simplest } else { found }
+    if shown.tick > last_short_tick { continue }
+    if best is some(kept) and kept.length() <= shown.length() { continue }
+    best = shown
   }
 
   if best is some(shown) { :rejected(shown) } else { :accepted }
@@ -72,14 +104,19 @@ pub fn judge(real: Policy, theory: Policy) -> Verdict {
 fn Counterexample.length(self) -> (Size, Size) { (@schedule.size(), @tick) }
 
 fn try_schedule(real: Policy, theory: Policy, schedule: ShortSchedule) -> Counterexample? {
+  claim match result {
+    some(shown) => shown.schedule == schedule and parts_at(real, theory, shown)
+    none => every tick: Size { rulebook.look_alike(real, theory, schedule, tick) }
+  }
+
   tick = try first_difference(replay(real, schedule), replay(theory, schedule))
   Counterexample { schedule, tick }
 }
 
 // Sends home each passenger who isn't needed to show a difference.
 fn simplify(real: Policy, theory: Policy, found: Counterexample) -> Counterexample {
-  proved require looks_different(real, theory, found.schedule, found.tick)
-  claim looks_different(real, theory, result.schedule, result.tick)
+  proved require parts_at(real, theory, found)
+  claim parts_at(real, theory, result)
 
   var simplest = found
   for passenger in reverse found.schedule.passengers {

@@ -2,14 +2,14 @@ import ./policy { Card, all_policies }
 import ./scene { Scene }
 
 // The judge accepts a theory that agrees on every probe, so this shows that it accepts no wrong
-// one. The replays are cut short, which shows that some probe always differs by tick 20.
+// one. The replays are cut short, which shows that some probe always differs by tick 8.
 test "no two policies look alike on all of the probes" {
   set_time_limit(120s)
   var seen = Set<List<Scene>>()
   for candidate in all_policies() {
     seen.add(probes.flat_map(probe => {
       played = replay(candidate, probe)
-      List.filled_by(21, tick => played.at(tick))
+      List.filled_by(9, tick => played.at(tick))
     }))
   }
 
@@ -24,7 +24,7 @@ test "a theory with one wrong card is rejected, early on a short schedule" (
   match judge(real, theory) {
     :accepted => expect theory == real
     :rejected(shown) => {
-      expect 1 <= shown.schedule.size() <= 3 and shown.tick <= 20
+      expect 1 <= shown.schedule.size() <= 3 and shown.tick <= 8
       expect replay(real, shown.schedule).at(shown.tick)
         != replay(theory, shown.schedule).at(shown.tick)
     }
@@ -43,3 +43,14 @@ test "passengers who play no part in the difference are dropped" {
   found = try_schedule(real, theory, crowded) else panic("the favorite decides the first call")
   expect simplify(real, theory, found).schedule == Schedule.of([trip(0, 4, 6)])
 }
+
+test "the hardest theory to reject takes until tick 8" {
+  // Amber is carrying Cal from 1 to 4 when it passes Dot, who's waiting on 3 to go up.
+  real = Policy { dispatch: :zones, momentum: :finishes, on_the_way: :same_way }
+  :rejected(shown) =
+    judge(real, Policy { ..real, on_the_way: :express }) else panic("the theory is wrong")
+  expect shown.schedule.passengers.map(it => it.trip) == [trip(3, 1, 4), trip(6, 3, 6)]
+  expect shown.tick == 8
+}
+
+test "the one-passenger probes wouldn't be enough" { expect not tell_all_apart(probes[..3]) }
