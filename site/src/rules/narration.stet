@@ -47,6 +47,9 @@ pub fn describe(schedule: Schedule, scene: Scene) -> Text {
 
 // One way in which the real scene differs from the theory's. It's none if they look alike.
 pub fn contrast(schedule: Schedule, real: Scene, theory: Scene) -> Text? {
+  require real.places.size == schedule.size() and theory.places.size == schedule.size()
+  claim (result is none) == (real == theory)
+
   for car in CarName.all {
     (seen, expected) = (real.cab(car), theory.cab(car))
     if seen != expected {
@@ -63,6 +66,15 @@ pub fn contrast(schedule: Schedule, real: Scene, theory: Scene) -> Text? {
   }
 
   none
+}
+
+// The two halves of a contrast never say the same thing.
+pub proof fn other_cabs_read_differently(one: Cab, other: Cab) {
+  claim (cab_state(one) == cab_state(other)) == (one == other)
+}
+
+pub proof fn other_places_read_differently(passenger: Passenger, one: Place, other: Place) {
+  claim (whereabouts(passenger, one) == whereabouts(passenger, other)) == (one == other)
 }
 
 fn cab_state(cab: Cab) -> Text {

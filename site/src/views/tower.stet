@@ -5,16 +5,10 @@ import ../rules/policy { CarName }
 import ../rules/scene { Cab, Place, Scene }
 import ../rules/schedule { Passenger, Schedule, lobby, top_floor }
 import ./layout { floor_height, ground_level, picture_height, roof_height, slab }
+import ./spots { Spot, shaft_x, spot }
 
 const width = 236
 const shaft_width = 48
-const queue_front = 86
-const exit_x = 210
-
-table shaft_x(car: CarName) -> Int {
-  :amber => 122
-  :jade  => 174
-}
 
 pub view Tower(title: Str, schedule: Schedule, scene: Scene) {
   <svg
@@ -94,37 +88,6 @@ view Doors(car: CarName, cab: Cab) {
     <rect class="door left" x="-21" y="-41" width="21" height="39"/>
     <rect class="door right" x="0" y="-41" width="21" height="39"/>
   </g>
-}
-
-data Spot { x: Int, y: Int }
-
-// People queue in the hall, share the width of a car, and leave by the far side.
-fn spot(schedule: Schedule, scene: Scene, index: Size) -> Spot {
-  trip = schedule.passengers[index].trip
-  place = scene.places[index]
-  company = List.filled_by(schedule.size(), i => i).filter(i => {
-    other = schedule.passengers[i].trip
-    scene.places[i] == place and match place {
-      :absent | :waiting => other.from == trip.from
-      :riding(_) => true
-      :delivered => other.to == trip.to
-    }
-  })
-
-  rank = company.count(i => i < index)
-  match place {
-    :absent => Spot { x: 20, y: slab(trip.from) }
-    :waiting => Spot { x: queue_front - 13 * rank, y: slab(trip.from) }
-    :riding(car) => {
-      gap = min(14, 32 / max(1, company.size - 1))
-      x = shaft_x(car) + gap * (2 * rank - company.size + 1) / 2
-      Spot { x, y: slab(scene.cab(car).floor) - 1 }
-    }
-    :delivered => Spot {
-      x: exit_x + rank * min(13, 16 / max(1, company.size - 1)),
-      y: slab(trip.to),
-    }
-  }
 }
 
 // A passenger wears their initial, and has their destination over their head until they reach it.
