@@ -1,4 +1,8 @@
-import test_tabs { BrowserTab, css }
+import json
+import test_tabs { BoundingBox, BrowserTab, css, open_tab }
+import ./rules/dossier { Dossier }
+import ./rules/policy { CarName, Policy, Question }
+import ./rules/schedule { Guest, Schedule, Trip }
 
 // What a tower shows, in the words that it gives a screen reader.
 pub fn tower(tab: BrowserTab, selector: Str) -> Text {
@@ -55,4 +59,50 @@ pub fn solve_hotel(tab: BrowserTab) {
   choose(tab, "Tied cars", "Jade first")
   choose(tab, "Waiting", "The middle")
   tab.click("Submit theory")
+}
+
+// Saves a dossier in which the player has chosen a theory's cards, and opens its case.
+pub fn open_with_theory(number: Int, theory: Policy, trips: [Trip] = []) -> BrowserTab {
+  cards = Question.all.map(question => theory.card(question))
+  dossier = Dossier { staged: Schedule.of(trips), cards }
+  tab = open_tab("/?case={number}")
+  tab.set_reduced_motion(true)
+  tab.set_frame_rate(4)
+  tab.store(:local, "dossiers", json.encode(Map.of([number], it => (it, dossier))))
+  tab.reload()
+  tab
+}
+
+// What a tower shows, measured from where the browser has put its shapes. So it depends on the style
+// sheet, and not on any label.
+pub fn picture(tab: BrowserTab, selector: Str) -> Text {
+  slabs = tab.bounding_boxes(css("{selector} .slab"))
+  cabins = CarName.all.map(car => tab.bounding_box(css("{selector} .car-{car.name} .cabin")))
+  var parts = List<Text>()
+  for i, car in CarName.all {
+    doors = tab.bounding_boxes(css("{selector} .car-{car.name} .door"))
+    expect doors.size == 2 and doors.all(door => door.overlaps(cabins[i]))
+    state = if doors.all(door => door.width < cabins[i].width / 4.0) { "open" } else { "shut" }
+    parts.push("{car.title} {state} on {floor_under(cabins[i], slabs)}")
+  }
+
+  for guest in Guest.all {
+    body = css("{selector} .guest-{guest.name}:not(.absent) path")
+    if tab.count(body) == 0 { continue }
+    figure = tab.bounding_box(body)
+    place = match cabins.find_where(cabin => cabin.overlaps(figure)) {
+      some(i) => "in {CarName.all[i].title}"
+      none if figure.x < cabins[0].x => "waiting on {floor_under(figure, slabs)}"
+      none => "out on {floor_under(figure, slabs)}"
+    }
+
+    parts.push("{guest.title} {place}")
+  }
+
+  parts.join(", ")
+}
+
+fn floor_under(shape: BoundingBox, slabs: [BoundingBox]) -> Int {
+  feet = shape.y + shape.height
+  1 + (slabs.find_where(slab => (slab.y - feet).abs() < 5.0) else panic("a shape is between floors"))
 }

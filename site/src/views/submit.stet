@@ -55,7 +55,9 @@ view Rejected(theory: Policy, shown: Counterexample, on.close) {
   fn watch() {
     staging.stage(shown.schedule)
     playback.play_to_parting()
-    Window.scroll_into_view("stage")
+
+    // On a phone the whole stage doesn't fit, and it's the towers that show every difference.
+    Window.scroll_into_view("real")
     on.close()
   }
 

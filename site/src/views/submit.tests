@@ -1,5 +1,10 @@
 import test_tabs { BrowserTab, css, open_tab, wait }
-import ../helpers { choose, hotel_opening, solve_hotel, staged, stars, tick, tower, traced_floors }
+import ../helpers {
+  choose, hotel_opening, open_with_theory, picture, solve_hotel, staged, stars, tick, tower,
+  traced_floors,
+}
+import ../rules/cases { CaseNumber }
+import ../rules/policy { CarName, Card }
 
 with test_tabs
 
@@ -66,4 +71,158 @@ test "the right theory solves the case for good, and its policy can be read agai
   tab.click("Read the policy")
   expect tab.texts(css(".uncovered dd")) == ["Jade first", "The middle"]
   expect tab.attribute(css("dialog .stars"), "aria-label") == "3 of 3 stars"
+}
+
+// A theory that's right apart from its `mistakes`, and all that its rejection should show.
+data Rejection {
+  tower: CaseNumber,
+  mistakes: List<Card>,
+  witnesses: List<Text>,
+  tick: Size,
+  finding: Text,
+  real: Text,
+  theory: Text,
+}
+
+// Trying every pair of policies showed that the judge names a car's floor, with the doors open in
+// either tower or in neither, or else Amber's doors. stage.tests has the other kinds of difference.
+const rejections: List<Rejection> = [
+  Rejection {
+    tower: 2386,
+    mistakes: [:parking(:stays)],
+    witnesses: ["Bea calls at tick 0, from 6 to 5."],
+    tick: 4,
+    finding: "Jade is shut on 4, but your theory has it shut on 5.",
+    real: "Amber shut on 2, Jade shut on 4, Bea out on 5",
+    theory: "Amber shut on 2, Jade shut on 5, Bea out on 5",
+  },
+  Rejection {
+    tower: 2112,
+    mistakes: [:dispatch(:closest), :favorite(:amber)],
+    witnesses: ["Bea calls at tick 0, from 2 to 1."],
+    tick: 1,
+    finding: "Amber is shut on 2, but your theory has it open on 2.",
+    real: "Amber shut on 2, Jade shut on 5, Bea waiting on 2",
+    theory: "Amber open on 2, Jade shut on 6, Bea in Amber",
+  },
+  Rejection {
+    tower: 1536,
+    mistakes: [:dispatch(:least_busy), :favorite(:jade)],
+    witnesses: ["Bea calls at tick 0, from 2 to 1."],
+    tick: 1,
+    finding: "Amber is open on 2, but your theory has it shut on 2.",
+    real: "Amber open on 2, Jade shut on 6, Bea in Amber",
+    theory: "Amber shut on 2, Jade shut on 5, Bea waiting on 2",
+  },
+  Rejection {
+    tower: 2300,
+    mistakes: [:on_the_way(:anyone)],
+    witnesses: ["Bea calls at tick 0, from 3 to 7.", "Cal calls at tick 2, from 4 to 2."],
+    tick: 4,
+    finding: "Amber is shut on 5, but your theory has it open on 4.",
+    real: "Amber shut on 5, Jade shut on 6, Bea in Amber, Cal waiting on 4",
+    theory: "Amber open on 4, Jade shut on 6, Bea in Amber, Cal in Amber",
+  },
+  Rejection {
+    tower: 1536,
+    mistakes: [:on_the_way(:same_way)],
+    witnesses: ["Bea calls at tick 0, from 7 to 5.", "Cal calls at tick 3, from 6 to 7."],
+    tick: 4,
+    finding: "Jade is open on 6, but your theory has it shut on 5.",
+    real: "Amber shut on 2, Jade open on 6, Bea in Jade, Cal in Jade",
+    theory: "Amber shut on 2, Jade shut on 5, Bea in Jade, Cal waiting on 6",
+  },
+  Rejection {
+    tower: 1920,
+    mistakes: [:stop_tie(:lower)],
+    witnesses: [
+      "Bea calls at tick 0, from 3 to 7.",
+      "Cal calls at tick 0, from 1 to 3.",
+      "Dot calls at tick 0, from 2 to 1.",
+    ],
+    tick: 2,
+    finding: "Amber is shut on 3, but your theory has it shut on 1.",
+    real: "Amber shut on 3, Jade shut on 4, Bea waiting on 3, Cal waiting on 1, Dot in Amber",
+    theory: "Amber shut on 1, Jade shut on 4, Bea waiting on 3, Cal waiting on 1, Dot in Amber",
+  },
+  Rejection {
+    tower: 1124,
+    mistakes: [:on_the_way(:anyone)],
+    witnesses: [
+      "Bea calls at tick 0, from 2 to 1.",
+      "Cal calls at tick 1, from 3 to 4.",
+      "Dot calls at tick 1, from 4 to 5.",
+    ],
+    tick: 3,
+    finding: "Jade is shut on 3, but your theory has it open on 4.",
+    real: "Amber open on 3, Jade shut on 3, Bea waiting on 2, Cal in Amber, Dot waiting on 4",
+    theory: "Amber open on 3, Jade open on 4, Bea waiting on 2, Cal in Amber, Dot in Jade",
+  },
+  Rejection {
+    tower: 1700,
+    mistakes: [:on_the_way(:express)],
+    witnesses: ["Cal calls at tick 3, from 1 to 4.", "Dot calls at tick 6, from 3 to 6."],
+    tick: 8,
+    finding: "Amber is open on 3, but your theory has it shut on 4.",
+    real: "Amber open on 3, Jade shut on 6, Cal in Amber, Dot in Amber",
+    theory: "Amber shut on 4, Jade shut on 6, Cal in Amber, Dot waiting on 3",
+  },
+]
+
+fn submit_theory(rejection: Rejection) -> BrowserTab {
+  var theory = cases.numbered(rejection.tower).real
+  for card in rejection.mistakes { theory = theory.playing(card) }
+  tab = open_with_theory(rejection.tower, theory)
+  tab.click("Submit theory")
+  tab
+}
+
+// The cars at one tick of the rejection's sketch, where a dot stands for open doors.
+fn sketched(tab: BrowserTab, lines: Str, at: Size) -> Text {
+  CarName.all
+    .map(car => {
+      line = "dialog {lines} .car-{car.name}"
+      state = if tab.count(css("{line} .stop[cx='{37 + 30 * at}']")) == 1 { "open" } else { "shut" }
+      "{car.title} {state} on {traced_floors(tab, line)[at]}"
+    })
+    .join(", ")
+}
+
+test "each kind of rejection is told, sketched and then played up to its difference" {
+  set_time_limit(120s)
+  rejection = rejections[each(0..rejections.size)]
+  tab = submit_theory(rejection)
+  expect tab.texts(css(".witnesses li")) == rejection.witnesses
+  expect tab.texts(css(".finding")) == ["At tick {rejection.tick}, {rejection.finding}"]
+  expect rejection.real.starts_with(sketched(tab, ".real", rejection.tick))
+  expect rejection.theory.starts_with(sketched(tab, ".theory", rejection.tick))
+
+  tab.click("Watch it happen")
+  expect tab.is_visible("Pause")
+  wait(5s)
+  expect tick(tab) == "Tick {rejection.tick}" and not tab.is_visible("Pause")
+  expect tab.texts(css(".comparison"))
+    == ["They part at tick {rejection.tick}. {rejection.finding}"]
+  expect picture(tab, "#real") == rejection.real
+  expect picture(tab, "#theory") == rejection.theory
+
+  tab.click("Back one tick")
+  expect picture(tab, "#real") == picture(tab, "#theory")
+}
+
+test "watching a rejection brings both towers into view, even on a phone" {
+  set_time_limit(120s)
+  (width, height) = each((340, 560), (390, 700), (1280, 560))
+  tab = open_tab("/")
+  tab.resize(width, height)
+  tab.set_frame_rate(4)
+  submit_wrong_parking(tab)
+  tab.click("Watch it happen")
+  wait(5s)
+  towers = tab.bounding_boxes(css(".tower"))
+  expect towers.size == 2
+  for shown in towers {
+    expect shown.x >= 0.0 and shown.x + shown.width <= F64(width)
+    expect shown.y >= 0.0 and shown.y + shown.height <= F64(height)
+  }
 }
