@@ -67,7 +67,6 @@ pub fn open_with_theory(number: Int, theory: Policy, trips: [Trip] = []) -> Brow
   dossier = Dossier { staged: Schedule.of(trips), cards }
   tab = open_tab("/?case={number}")
   tab.set_reduced_motion(true)
-  tab.set_frame_rate(4)
   tab.store(:local, "dossiers", json.encode(Map.of([number], it => (it, dossier))))
   tab.reload()
   tab

@@ -1,5 +1,8 @@
 import test_tabs { css, open_tab }
-import ../helpers { choose, tick, tower, traced_floors }
+import ../helpers { choose, open_with_theory, picture, tick, tower, traced_floors }
+import ../rules/cases { CaseNumber }
+import ../rules/policy { Card }
+import ../rules/schedule { Trip, trip }
 
 with test_tabs
 
@@ -43,4 +46,80 @@ test "at the end, another card shows its whole replay at once" {
   tab.click("The lobby")
   expect tab.value("Tick") == "21"
   expect tick(tab) == "Tick 21" and not tab.is_visible("Your theory matches on this schedule.")
+}
+
+// A theory with one wrong card, and a schedule on which it parts from the real thing.
+data Parting {
+  case: CaseNumber,
+  mistake: Card,
+  trips: List<Trip>,
+  tick: Size,
+  finding: Text,
+  real: Text,
+  theory: Text,
+}
+
+// The differences that a judge could name, but that today's probes never need: the cars are on the
+// same floors, and only Jade's doors or the passengers give the theory away.
+const partings: List<Parting> = [
+  Parting {
+    case: 1,
+    mistake: :favorite(:amber),
+    trips: [trip(0, 1, 7), trip(0, 4, 2), trip(0, 6, 5)],
+    tick: 5,
+    finding: "Jade is open on 4, but your theory has it shut on 4.",
+    real: "Amber shut on 4, Jade open on 4, Bea in Amber, Cal in Jade, Dot out on 5",
+    theory: "Amber shut on 4, Jade shut on 4, Bea in Amber, Cal waiting on 4, Dot out on 5",
+  },
+  Parting {
+    case: 1767,
+    mistake: :dispatch(:zones),
+    trips: [trip(0, 4, 6), trip(0, 6, 5), trip(1, 7, 2)],
+    tick: 6,
+    finding: "Jade is shut on 7, but your theory has it open on 7.",
+    real: "Amber open on 6, Jade shut on 7, Bea out on 6, Cal out on 5, Dot waiting on 7",
+    theory: "Amber open on 6, Jade open on 7, Bea out on 6, Cal out on 5, Dot in Jade",
+  },
+  Parting {
+    case: 2,
+    mistake: :favorite(:jade),
+    trips: [trip(0, 2, 1), trip(0, 2, 6)],
+    tick: 1,
+    finding: "Bea is in Amber, but your theory has Bea waiting on 2.",
+    real: "Amber open on 2, Jade shut on 5, Bea in Amber, Cal waiting on 2",
+    theory: "Amber open on 2, Jade shut on 5, Bea waiting on 2, Cal in Amber",
+  },
+  Parting {
+    case: 2,
+    mistake: :favorite(:jade),
+    trips: [trip(0, 6, 3), trip(0, 6, 4)],
+    tick: 1,
+    finding: "Bea is waiting on 6, but your theory has Bea in Jade.",
+    real: "Amber shut on 3, Jade open on 6, Bea waiting on 6, Cal in Jade",
+    theory: "Amber shut on 3, Jade open on 6, Bea in Jade, Cal waiting on 6",
+  },
+  Parting {
+    case: 2,
+    mistake: :favorite(:jade),
+    trips: [trip(0, 4, 5), trip(0, 4, 6)],
+    tick: 3,
+    finding: "Bea is in Amber, but your theory has Bea in Jade.",
+    real: "Amber open on 4, Jade open on 4, Bea in Amber, Cal in Jade",
+    theory: "Amber open on 4, Jade open on 4, Bea in Jade, Cal in Amber",
+  },
+]
+
+test "a difference in doors or passengers alone is told, and shows in the towers" {
+  set_time_limit(120s)
+  parting = partings[each(0..partings.size)]
+  theory = cases.numbered(parting.case).real.playing(parting.mistake)
+  tab = open_with_theory(parting.case, theory, trips: parting.trips)
+  tab.type("Tick", "{parting.tick - 1}")
+  expect picture(tab, "#real") == picture(tab, "#theory") and tab.count(css(".parting")) == 0
+
+  tab.click("Forward one tick")
+  expect tab.texts(css(".comparison")) == ["They part at tick {parting.tick}. {parting.finding}"]
+  expect tab.count(css(".parting")) == 1 and tab.count(css("#theory.parted")) == 1
+  expect picture(tab, "#real") == parting.real
+  expect picture(tab, "#theory") == parting.theory
 }

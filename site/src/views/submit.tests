@@ -215,7 +215,6 @@ test "watching a rejection brings both towers into view, even on a phone" {
   (width, height) = each((340, 560), (390, 700), (1280, 560))
   tab = open_tab("/")
   tab.resize(width, height)
-  tab.set_frame_rate(4)
   submit_wrong_parking(tab)
   tab.click("Watch it happen")
   wait(5s)
