@@ -1,4 +1,5 @@
 // How to play, and the rules that every building shares, which no card gives.
+// rules/rulebook.stet holds the controller to them.
 import widgets/dialog
 import widgets/shortcuts
 import ../state/keys

@@ -1,4 +1,4 @@
-// What the questions and the cards say. building.tests holds the controller to these words.
+// What the questions and the cards say. rules/rulebook.stet holds the controller to these words.
 import icons
 import ../rules/policy { Card, Question }
 
