@@ -72,8 +72,8 @@ pub fn open_with_theory(number: Int, theory: Policy, trips: [Trip] = []) -> Brow
   tab
 }
 
-// What a tower shows, measured from where the browser has put its shapes. So it depends on the style
-// sheet, and not on any label.
+// What a tower shows, measured from where the browser has put its shapes. So it depends on the
+// style sheet, and not on any label.
 pub fn picture(tab: BrowserTab, selector: Str) -> Text {
   slabs = tab.bounding_boxes(css("{selector} .slab"))
   cabins = CarName.all.map(car => tab.bounding_box(css("{selector} .car-{car.name} .cabin")))
@@ -103,5 +103,7 @@ pub fn picture(tab: BrowserTab, selector: Str) -> Text {
 
 fn floor_under(shape: BoundingBox, slabs: [BoundingBox]) -> Int {
   feet = shape.y + shape.height
-  1 + (slabs.find_where(slab => (slab.y - feet).abs() < 5.0) else panic("a shape is between floors"))
+  1
+    + (slabs.find_where(slab => (slab.y - feet).abs() < 5.0)
+      else panic("a shape is between floors"))
 }

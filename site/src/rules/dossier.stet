@@ -24,6 +24,17 @@ pub fn Dossier.card(self, question: Question) -> Card? {
 
 // Choosing the card that's already chosen puts it back.
 pub fn Dossier.choose(edit self, card: Card) {
+  claim every question: Question {
+    @card(question)
+      == if question != card.question() {
+        old @card(question)
+      } else if old @card(question) == card {
+        none
+      } else {
+        some(card)
+      }
+  }
+
   was_chosen = @card(card.question()) == card
   @cards.retain(other => other.question() != card.question())
   if not was_chosen { @cards.push(card) }
@@ -47,6 +58,10 @@ pub fn Dossier.theory(self, case: Case) -> Policy? {
 }
 
 pub fn Dossier.record(edit self, schedule: Schedule) {
+  // The notebook only grows, and by no empty or repeated experiment.
+  spec is_new = schedule.size() > 0 and not old @experiments.has(schedule)
+  claim @experiments == if is_new { old @experiments + [schedule] } else { old @experiments }
+
   if schedule.size() > 0 and not @experiments.has(schedule) { @experiments.push(schedule) }
 }
 
@@ -56,7 +71,11 @@ pub fn Dossier.submit(edit self, real: Policy, theory: Policy) -> Verdict {
   claim @is_solved == (old @is_solved or result is :accepted)
   claim if result is :accepted or old @is_solved or old @rejected.has(theory) {
     @stars() == old @stars()
+  } else {
+    @stars() == max(1, old @stars() - 1) and @rejected.has(theory)
   }
+
+  claim if result is :rejected(shown) { @experiments.has(shown.schedule) }
 
   outcome = judge(real, theory)
   match outcome {

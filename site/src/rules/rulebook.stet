@@ -202,3 +202,20 @@ pub spec fn look_alike(one: Policy, other: Policy, schedule: Schedule, tick: Int
   passengers = schedule.passengers
   sight(world_at(one, passengers, tick)) == sight(world_at(other, passengers, tick))
 }
+
+// With nobody staged, no habit shows.
+pub proof fn needs_a_passenger(one: Policy, other: Policy, schedule: Schedule, tick: Size) {
+  claim schedule.size() > 0 or look_alike(one, other, schedule, tick)
+
+  if schedule.size() == 0 {
+    stays_empty(one, schedule.passengers, tick)
+    stays_empty(other, schedule.passengers, tick)
+  }
+}
+
+proof fn stays_empty(policy: Policy, passengers: [Passenger], tick: Int) {
+  require passengers.size == 0
+  claim world_at(policy, passengers, tick) == first_world(Policy {}, passengers)
+
+  if tick > 0 { stays_empty(policy, passengers, tick - 1) }
+}

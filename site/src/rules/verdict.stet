@@ -68,7 +68,7 @@ pub fn judge(real: Policy, theory: Policy) -> Verdict {
   claim never panics
   claim match result {
     :rejected(shown) =>
-      shown.schedule.size() <= 3 and shown.tick <= 8 and parts_at(real, theory, shown)
+      1 <= shown.schedule.size() <= 3 and shown.tick <= 8 and parts_at(real, theory, shown)
     :accepted => every probe in probes {
       every tick in 0..=last_short_tick { rulebook.look_alike(real, theory, probe, tick) }
     }
@@ -97,7 +97,9 @@ pub fn judge(real: Policy, theory: Policy) -> Verdict {
     best = shown
   }
 
-  if best is some(shown) { :rejected(shown) } else { :accepted }
+  shown = best else return :accepted
+  proof rulebook.needs_a_passenger(real, theory, shown.schedule, shown.tick)
+  :rejected(shown)
 }
 
 // Fewer passengers are easier to follow, and after that an earlier difference is.
