@@ -151,12 +151,16 @@ pub spec fn called(policy: Policy, world: World, tick: Int, count: Int) -> World
   next
 }
 
-// The cars start shut on 2 and 6, and have no direction.
+// Every field is spelled out, since the types' defaults belong to the controller.
+spec fn unused_car(name: CarName, floor: Floor) -> Car {
+  Car { name, floor, is_open: false, target: none, heading: none, has_worked: false }
+}
+
 pub spec fn first_world(policy: Policy, passengers: [Passenger]) -> World {
   empty = World {
-    amber: Car { name: :amber, floor: 2 },
-    jade: Car { name: :jade, floor: 6 },
-    riders: passengers.map(passenger => Rider { trip: passenger.trip }),
+    amber: unused_car(:amber, 2),
+    jade: unused_car(:jade, 6),
+    riders: passengers.map(passenger => Rider { trip: passenger.trip, stage: :expected }),
     last_called: none,
   }
 
