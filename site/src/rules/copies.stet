@@ -17,13 +17,7 @@ proof fn one_more_question(
   claim copies(found.flat_map(policy => policy.answers(question)), wanted)
     == if base.agrees_with(wanted, done + [question]) { 1 } else { 0 }
 
-  prove every policy in found { policy.card(question) == base.card(question) } by {
-    prove copies(found, policy) >= 1
-  }
-
   copies_of_answers(found, base.card(question), wanted)
-  prove base.agrees_with(wanted.playing(base.card(question)), done)
-    == base.agrees_with(wanted, done + [question])
 }
 
 proof fn copies_of_answers(found: [Policy], card: Card, wanted: Policy) {

@@ -71,7 +71,5 @@ proof fn one_more_experiment(real: Policy, suspects: [Policy], experiments: [Sch
 
   if suspects.last() is some(last) {
     one_more_experiment(real, suspects[..suspects.size - 1], experiments, at)
-    prove fits_all(real, last, experiments[..at + 1])
-      == (fits_all(real, last, experiments[..at]) and fits(real, last, experiments[at]))
   }
 }

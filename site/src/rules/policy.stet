@@ -109,6 +109,7 @@ pub fn Policy.variations(self, questions: [Question]) -> List<Policy> {
 
   var found: List<Policy> = [self]
   for at, question in questions {
+    // So far, only the earlier questions have been varied.
     invariant every other: Policy {
       copies(found, other) == if @agrees_with(other, questions[..at]) { 1 } else { 0 }
     }

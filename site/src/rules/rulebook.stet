@@ -213,6 +213,8 @@ pub proof fn needs_a_passenger(one: Policy, other: Policy, schedule: Schedule, t
 
   if schedule.size() == 0 {
     stays_empty(one, schedule.passengers, tick)
+
+    // Both stay as the plainest policy began.
     stays_empty(other, schedule.passengers, tick)
   }
 }

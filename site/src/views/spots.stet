@@ -47,8 +47,9 @@ pub fn spot(schedule: Schedule, scene: Scene, index: Size) -> Spot {
     :riding(car) => {
       gap = min(14, 32 / max(1, company.size - 1))
 
-      // The rest follows from these two, but only after a long search.
       prove rank < company.size <= 6
+
+      // The gaps shrink as a car fills, so its passengers always fit.
       prove -32 <= gap * (2 * rank - company.size + 1) <= 32 by { cases company.size }
       x = shaft_x(car) + gap * (2 * rank - company.size + 1) / 2
       Spot { x, y: slab(scene.cab(car).floor) - 1 }
