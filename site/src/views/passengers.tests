@@ -67,3 +67,14 @@ test "Undo can't erase what another tab has staged" {
   wait(1s)
   expect staged(first) == ["Dot 5: 3 to 7"] and first.is_disabled("Undo")
 }
+
+test "cleared passengers can be brought back after another tab has played another building" {
+  (first, second) = (open_tab("/"), open_tab("/?case=2"))
+  first.click("Clear")
+  wait(1s)
+  second.click("Closest car")
+  wait(1s)
+  expect first.is_enabled("Undo")
+  first.click("Undo")
+  expect staged(first) == hotel_opening
+}
