@@ -6,6 +6,9 @@ import ./playback
 
 var history = undo.History<Schedule>.new(max_steps: 100)
 
+// The schedule that the history and the playhead belong to.
+var current = Schedule()
+
 pub live can_undo = @history.can_undo()
 pub live can_redo = @history.can_redo()
 
@@ -47,13 +50,20 @@ pub fn go_forward() {
   if @history.redo(edit schedule) { show(schedule) }
 }
 
-// The history and the playhead mean nothing in another case, or after another tab's changes.
+// The history and the playhead mean nothing in another case, or in one that has been started over.
 pub fn forget() {
   @history.clear()
+  @current = desk.staged
   playback.rewind()
+}
+
+// Undo mustn't erase the passengers that another tab has staged. Its other saves don't matter here.
+pub fn follow_other_tab() {
+  if desk.staged != @current { forget() }
 }
 
 fn show(schedule: Schedule) {
   desk.change(dossier => dossier.staged = copy schedule)
+  @current = schedule
   playback.rewind()
 }
