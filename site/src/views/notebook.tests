@@ -1,5 +1,8 @@
+import json
 import test_tabs { css, open_tab, wait }
 import ../helpers { choose, hotel_opening, stage_one, staged, suspects, tick, traced_floors }
+import ../rules/dossier { Dossier }
+import ../rules/schedule { Schedule, trip }
 
 with test_tabs
 
@@ -61,4 +64,16 @@ test "a later building has its own count, which another building's experiments l
   tab.click("Skip to the end")
   expect suspects(tab) == "32 of 256 policies fit what you've seen"
   expect tab.texts(css(".yield")) == ["Ruled out 16", "Ruled out 208"]
+}
+
+test "the schedule that was watched is kept, even if another tab has just staged a different one" {
+  tab = open_tab("/")
+  tab.click("Run")
+  theirs = Dossier { staged: Schedule.of([trip(0, 4, 1)]) }
+  tab.store(:local, "dossiers", json.encode(Map.of([1], it => (it, theirs))), is_heard: false)
+  wait(10s)
+  expect staged(tab) == ["Bea 0: 4 to 1"]
+    and suspects(tab) == "2 of 8 policies fit what you've seen"
+  tab.click(css("b", text: "Experiment 1"))
+  expect staged(tab) == hotel_opening
 }
