@@ -68,7 +68,8 @@ pub fn start_over() {
 }
 
 pub fn record_experiment() {
-  if not @experiments.has(@staged) { change(it => it.record(copy it.staged)) }
+  watched = copy @staged
+  if not @experiments.has(watched) { change(it => it.record(watched)) }
 }
 
 pub fn choose(card: Card) { change(it => it.choose(card)) }
