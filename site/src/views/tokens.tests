@@ -101,3 +101,15 @@ test "nobody can be placed after tick 11, or as a seventh passenger" {
   expect staged(tab).size == 6
   expect tab.is_visible("All six passengers are staged. Move one, or remove one first.")
 }
+
+test "a click on the edge of a passenger who shares a tick leaves them there" {
+  tab = open_tab("/")
+  tab.type("Bea's tick", "5")
+  tab.type("Cal's tick", "5")
+
+  // Dot is drawn 9 to the right of the column's middle, so this is over tick 6's column.
+  tab.point_at(css("#timeline svg"), x_of(5) + 16.0, y_of(3))
+  tab.pointer_down()
+  tab.pointer_up()
+  expect staged(tab)[2] == "Dot 5: 3 to 7"
+}
