@@ -1,5 +1,7 @@
 import test_tabs { BrowserTab, css, open_blank_tab, open_tab }
-import ../helpers { hotel_opening, staged }
+import ../helpers { hotel_opening, open_with_theory, staged }
+import ../rules/policy { Policy }
+import ../rules/schedule { Guest, trip }
 
 with test_tabs
 
@@ -112,4 +114,40 @@ test "a click on the edge of a passenger who shares a tick leaves them there" {
   tab.pointer_down()
   tab.pointer_up()
   expect staged(tab)[2] == "Dot 5: 3 to 7"
+}
+
+test "in a crowd of any size, a passenger moves just as far as they're dragged" {
+  set_time_limit(120s)
+  crowd = each(1..=6)
+  tab = open_with_theory(1, Policy {}, trips: List.filled(crowd, trip(5, 3, 7)))
+  before = staged(tab)
+  chart = tab.bounding_box(css("#timeline svg"))
+
+  // The first and the last are the farthest from the cell's middle, and are held by their rims.
+  for (index, dx, dy) in [
+    (0, -9.0, 0.0),
+    (0, 0.0, -9.0),
+    (crowd - 1, 9.0, 0.0),
+    (crowd - 1, 0.0, 9.0),
+  ] {
+    guest = Guest.all[index]
+    badge = tab.bounding_box(css(".token.guest-{guest.name} .body"))
+    x = badge.x + badge.width / 2.0 - chart.x + dx
+    y = badge.y + badge.height / 2.0 - chart.y + dy
+    for (ticks, floors) in [(0, 0), (-2, 1)] {
+      tab.point_at(css("#timeline svg"), x, y)
+      tab.pointer_down()
+
+      // A hand also slips a little, here away from the middle.
+      (across, down) = (F64(30 * ticks) + dx / 3.0, F64(-48 * floors) + dy / 3.0)
+      tab.point_at(css("#timeline svg"), x + across, y + down)
+      tab.pointer_up()
+
+      var expected = copy before
+      expected[index] = "{guest.title} {5 + ticks}: {3 + floors} to 7"
+      expect staged(tab) == expected
+    }
+
+    tab.click("Undo")
+  }
 }
