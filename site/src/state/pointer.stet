@@ -11,6 +11,7 @@ pub var gesture: Gesture? = none
 
 // The pointer that's down, so that a second finger can't take the gesture over.
 var holder: Int? = none
+pub live is_down = @holder is not none
 
 // The schedule as it would be if the gesture ended now.
 pub live preview = {

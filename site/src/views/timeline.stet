@@ -14,6 +14,10 @@ const least_columns = 22
 
 pub view Timeline() {
   var hovered: Cell? = none
+
+  // How far from the middle of their cell a passenger was picked up. In a crowd they overhang it.
+  var offset = (0.0, 0.0)
+
   live columns = max(least_columns, playback.last_tick + 1)
   live playhead_x = tick_x(playback.tick)
 
@@ -26,15 +30,25 @@ pub view Timeline() {
   }
 
   fn press(event: PointerEvent) {
-    if event.button != 0 { return }
+    if event.button != 0 or pointer.is_down { return }
+    @offset = if pointer.gesture is some(held) and held.grip is :body(_) | :arrow(_) {
+      (event.x - F64(tick_x(held.start.tick)), event.y - F64(eye_level(held.start.floor)))
+    } else {
+      (0.0, 0.0)
+    }
+
     if pointer.gesture is not none or layout.is_stageable(event.x, event.y) {
-      pointer.press(event.id, layout.nearest_cell(event.x, event.y))
+      pointer.press(event.id, dragged_to(event))
     }
   }
 
+  fn dragged_to(event: PointerEvent) -> Cell {
+    layout.nearest_cell(event.x - @offset.0, event.y - @offset.1)
+  }
+
   fn move(event: PointerEvent) {
+    pointer.move(event.id, dragged_to(event))
     cell = layout.nearest_cell(event.x, event.y)
-    pointer.move(event.id, cell)
     @hovered = if layout.is_stageable(event.x, event.y) and not event.touch { cell } else { none }
   }
 
