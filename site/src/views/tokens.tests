@@ -27,6 +27,20 @@ fn drop(tab: BrowserTab, tick: Int, floor: Int) {
   tab.pointer_up()
 }
 
+fn open_on_phone() -> BrowserTab {
+  tab = open_blank_tab()
+  tab.add_touch_screen()
+  tab.visit("/")
+  tab.resize(390, 700)
+  tab
+}
+
+fn swipe(tab: BrowserTab, from: (Int, Int), to: (Int, Int)) {
+  tab.finger_down(css("#timeline svg"), x_of(from.0), y_of(from.1))
+  tab.finger_move(css("#timeline svg"), x_of(to.0), y_of(to.1))
+  tab.finger_up()
+}
+
 test "a drag from a dot adds a passenger" {
   tab = open_tab("/")
   hold(tab, 11, 6)
@@ -43,9 +57,7 @@ test "two clicks add a passenger, even if the second lands on someone else" {
 }
 
 test "two taps add a passenger" {
-  tab = open_blank_tab()
-  tab.add_touch_screen()
-  tab.visit("/")
+  tab = open_on_phone()
   for floor in [2, 6] {
     tab.finger_down(css("#timeline svg"), x_of(7), y_of(floor))
     tab.finger_up()
@@ -150,4 +162,17 @@ test "in a crowd of any size, a passenger moves just as far as they're dragged" 
 
     tab.click("Undo")
   }
+}
+
+test "a finger can drag a passenger" {
+  tab = open_on_phone()
+  swipe(tab, (5, 3), (7, 5))
+  expect staged(tab)[2] == "Dot 7: 5 to 7"
+}
+
+test "scrolling past the timeline with a finger doesn't pause the replay" {
+  tab = open_on_phone()
+  tab.click("Run")
+  swipe(tab, (8, 4), (8, 6))
+  expect tab.is_visible("Pause")
 }
