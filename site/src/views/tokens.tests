@@ -1,9 +1,11 @@
-import test_tabs { BrowserTab, css, open_blank_tab, open_tab }
+import test_tabs { BrowserTab, css, open_blank_tab, open_tab, wait }
 import ../helpers { hotel_opening, open_with_theory, staged }
 import ../rules/policy { Policy }
 import ../rules/schedule { Guest, trip }
 
 with test_tabs
+
+const all_staged = "All six passengers are staged. Move one, or remove one first."
 
 fn x_of(tick: Int) -> F64 { F64(37 + 30 * tick) }
 fn y_of(floor: Int) -> F64 { F64(400 - 48 * floor) }
@@ -113,7 +115,7 @@ test "nobody can be placed after tick 11, or as a seventh passenger" {
   hold(tab, 9, 4)
   drop(tab, 9, 6)
   expect staged(tab).size == 6
-  expect tab.is_visible("All six passengers are staged. Move one, or remove one first.")
+  expect tab.is_visible(all_staged)
 }
 
 test "a click on the edge of a passenger who shares a tick leaves them there" {
@@ -175,4 +177,44 @@ test "scrolling past the timeline with a finger doesn't pause the replay" {
   tab.click("Run")
   swipe(tab, (8, 4), (8, 6))
   expect tab.is_visible("Pause")
+}
+
+// A finger's path between two (tick, floor) cells, and Dot's trip if it drags Dot.
+data Swipe { from: (Int, Int), to: (Int, Int), dot: Text? = none }
+
+const swipes: List<Swipe> = [
+  Swipe { from: (5, 3), to: (5, 6), dot: "Dot 5: 6 to 7" },
+  Swipe { from: (5, 3), to: (2, 3), dot: "Dot 2: 3 to 7" },
+  Swipe { from: (5, 7), to: (5, 4), dot: "Dot 5: 3 to 4" },
+  Swipe { from: (8, 4), to: (8, 6) },
+  Swipe { from: (8, 4), to: (3, 4) },
+]
+
+test "a swipe either drags what it began on, or scrolls and does nothing else" {
+  set_time_limit(120s)
+  (path, is_full) = (swipes[each(0..swipes.size)], each(false, true))
+  tab = open_on_phone()
+  if is_full {
+    for _ in 0..3 { tab.press("a") }
+  }
+
+  tab.click("Run")
+  var expected = staged(tab)
+  before = tab.bounding_box(css("#timeline svg"))
+  swipe(tab, path.from, path.to)
+  wait(100ms)
+
+  is_scroll = path.dot is none
+  if path.dot is some(moved) { expected[2] = moved }
+  expect staged(tab) == expected and tab.count(css(".option")) == 0
+  expect (tab.bounding_box(css("#timeline svg")) != before) == is_scroll
+  expect tab.is_visible("Pause") == is_scroll and not tab.is_visible(all_staged)
+}
+
+test "a tap for a seventh passenger says why there can't be one" {
+  tab = open_on_phone()
+  for _ in 0..3 { tab.press("a") }
+  tab.finger_down(css("#timeline svg"), x_of(8), y_of(4))
+  tab.finger_up()
+  expect tab.is_visible(all_staged)
 }
