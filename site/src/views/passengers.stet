@@ -43,7 +43,7 @@ pub view Passengers() {
     </ul>
     if desk.staged.size() == 0 {
       <p class="muted">
-        "Nobody is staged. Drag on the timeline from a floor to a destination, or add someone here."
+        "Nobody is staged. Pick a dot on the timeline and then a destination, or add someone here."
       </p>
     }
     <button

@@ -3,9 +3,12 @@
 .body { stroke: var(--card); stroke-width: 1.5; }
 text { fill: #0a1020; font-size: 12px; font-weight: 700; text-anchor: middle; }
 
-.grip { cursor: grab; touch-action: none; }
+.grip { cursor: grab; }
 .grip:hover { filter: drop-shadow(0 0 4px var(--guest)); }
 .reach { fill: transparent; }
+
+/* A finger drags these, and scrolls anywhere else. Chromium ignores touch-action on their group. */
+.grip * { touch-action: none; }
 
 .newcomer, .option { pointer-events: none; }
 .ghostly { opacity: 0.3; }
