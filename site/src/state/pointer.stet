@@ -13,6 +13,9 @@ pub var gesture: Gesture? = none
 var holder: Int? = none
 pub live is_down = @holder is not none
 
+// A finger on an empty cell. It may be about to scroll, so it only presses once it's lifted.
+var tap: (Int, Cell)? = none
+
 // The schedule as it would be if the gesture ended now.
 pub live preview = {
   var schedule = copy desk.staged
@@ -38,19 +41,22 @@ pub fn press(id: Int, cell: Cell) {
   move(id, cell)
 }
 
+pub fn touch(id: Int, cell: Cell) { @tap = (id, cell) }
+
 pub fn move(id: Int, cell: Cell) {
   if @holder is not none and @holder != id { return }
   if edit @gesture is some(held) { held.now = cell }
 }
 
 pub fn release(id: Int) {
+  if @tap.take() is some((finger, cell)) and finger == id { press(id, cell) }
   if @holder != id { return }
   held = @gesture else return
   (@gesture, @holder) = (held.released(), none)
   if held.trip() is some(trip) { staging.put(held.guest, trip) }
 }
 
-pub fn cancel() { (@gesture, @holder) = (none, none) }
+pub fn cancel() { (@gesture, @holder, @tap) = (none, none, none) }
 
 task cancel_on_escape {
   run while @gesture is not none

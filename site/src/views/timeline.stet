@@ -37,7 +37,10 @@ pub view Timeline() {
       (0.0, 0.0)
     }
 
-    if pointer.gesture is not none or layout.is_stageable(event.x, event.y) {
+    if pointer.gesture is none and not layout.is_stageable(event.x, event.y) { return }
+    if pointer.gesture is none and event.touch {
+      pointer.touch(event.id, dragged_to(event))
+    } else {
       pointer.press(event.id, dragged_to(event))
     }
   }

@@ -3,12 +3,10 @@
 .body { stroke: var(--card); stroke-width: 1.5; }
 text { fill: #0a1020; font-size: 12px; font-weight: 700; text-anchor: middle; }
 
-.grip { cursor: grab; }
+/* A finger drags these, and scrolls anywhere else. Chromium ignores touch-action on what's inline. */
+.grip { display: block; cursor: grab; touch-action: none; }
 .grip:hover { filter: drop-shadow(0 0 4px var(--guest)); }
 .reach { fill: transparent; }
-
-/* A finger drags these, and scrolls anywhere else. Chromium ignores touch-action on their group. */
-.grip * { touch-action: none; }
 
 .newcomer, .option { pointer-events: none; }
 .ghostly { opacity: 0.3; }

@@ -37,10 +37,15 @@ fn open_on_phone() -> BrowserTab {
   tab
 }
 
-fn swipe(tab: BrowserTab, from: (Int, Int), to: (Int, Int)) {
-  tab.finger_down(css("#timeline svg"), x_of(from.0), y_of(from.1))
-  tab.finger_move(css("#timeline svg"), x_of(to.0), y_of(to.1))
+// Returns whether the timeline scrolled under the finger.
+fn swipe(tab: BrowserTab, from: (Int, Int), to: (Int, Int)) -> ignorable Bool {
+  chart = css("#timeline svg")
+  tab.finger_down(chart, x_of(from.0), y_of(from.1))
+  before = tab.bounding_box(chart)
+  tab.finger_move(chart, x_of(to.0), y_of(to.1))
   tab.finger_up()
+  after = tab.bounding_box(chart)
+  (after.x, after.y) != (before.x, before.y)
 }
 
 test "a drag from a dot adds a passenger" {
@@ -200,14 +205,13 @@ test "a swipe either drags what it began on, or scrolls and does nothing else" {
 
   tab.click("Run")
   var expected = staged(tab)
-  before = tab.bounding_box(css("#timeline svg"))
-  swipe(tab, path.from, path.to)
+  has_scrolled = swipe(tab, path.from, path.to)
   wait(100ms)
 
   is_scroll = path.dot is none
   if path.dot is some(moved) { expected[2] = moved }
   expect staged(tab) == expected and tab.count(css(".option")) == 0
-  expect (tab.bounding_box(css("#timeline svg")) != before) == is_scroll
+  expect has_scrolled == is_scroll
   expect tab.is_visible("Pause") == is_scroll and not tab.is_visible(all_staged)
 }
 
