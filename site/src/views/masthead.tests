@@ -118,3 +118,10 @@ test "a notebook that was saved earlier still describes its tower, and its theor
     "Stops for anyone", "The middle",
   ]
 }
+
+test "a player is told if their saved progress can't be read" {
+  tab = open_tab("/?case=1234")
+  tab.store(:local, "dossiers", saved_tower.replace(`"tick":11`, `"tick":12`))
+  tab.reload()
+  expect tab.has_text(css("body"), "Your saved progress couldn't be read")
+}
