@@ -125,3 +125,25 @@ test "a player is told if their saved progress can't be read" {
   tab.reload()
   expect tab.has_text(css("body"), "Your saved progress couldn't be read")
 }
+
+test "a save is either shown, or reported and then kept aside" {
+  text = each(
+    saved_tower,
+    saved_tower.first_bytes(200),
+    saved_tower.replace("middle", "roof"),
+    saved_tower.replace(`"to":2`, `"to":5`),
+    saved_tower.replace("1234", `"a tower"`),
+    "null",
+  )
+
+  tab = open_tab("/?case=1234")
+  expect tab.count(css(".alert")) == 0
+  tab.store(:local, "dossiers", text)
+  tab.reload()
+  is_shown = staged(tab) == ["Dot 11: 5 to 2"]
+  expect is_shown == (text == saved_tower)
+    and tab.count(css(".alert")) == if is_shown { 0 } else { 1 }
+
+  tab.click("Add a passenger")
+  expect tab.stored(:local, "dossiers.unread") == if is_shown { none } else { some(text) }
+}
