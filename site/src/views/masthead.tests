@@ -80,6 +80,12 @@ test "starting over asks first" {
   expect tab.is_disabled("Submit theory") and stars(tab) == "3 of 3 stars"
 }
 
+test "starting over warns that the staged passengers will go" {
+  tab = open_tab("/")
+  tab.click("Start this case over")
+  expect tab.has_text(css("dialog"), "passengers")
+}
+
 test "resting on a building's button gives its name" {
   tab = open_tab("/")
   tab.hover("The Grand Meridian")
