@@ -1,5 +1,5 @@
 import json
-import test_tabs { css, open_tab, wait }
+import test_tabs { BrowserTab, css, open_tab, wait }
 import ../helpers { choose, hotel_opening, solve_hotel, staged, stars, suspects, tick }
 import ../rules/cases
 import ../rules/dossier { Dossier }
@@ -84,6 +84,29 @@ test "starting over warns that the staged passengers will go" {
   tab = open_tab("/")
   tab.click("Start this case over")
   expect tab.has_text(css("dialog"), "passengers")
+}
+
+// Each kind of work that a player can see, under the word that they know it by.
+fn work_shown(tab: BrowserTab) -> List<(Text, List<Text>)> {
+  [
+    ("passengers", staged(tab)),
+    ("notebook", tab.texts(css(".yield"))),
+    ("theory", tab.texts(css(".slot b"))),
+    ("stars", [stars(tab)]),
+  ]
+}
+
+test "starting over erases just what its question names" {
+  tab = open_tab("/?case=1234")
+  tab.store(:local, "dossiers", saved_tower)
+  tab.reload()
+  before = work_shown(tab)
+  tab.click("Start this case over")
+  question = tab.texts(css("dialog")).join("")
+  tab.click("Start over")
+  for i, (word, left) in work_shown(tab) {
+    expect (word, left != before[i].1) == (word, question.contains(word))
+  }
 }
 
 test "resting on a building's button gives its name" {
