@@ -10,7 +10,9 @@ import ../rules/scene { first_difference }
 import ../rules/verdict { Verdict }
 import ./staging
 
-live saved = storage.slot("dossiers", Map<Int, Dossier>(), on.outside_change: staging.follow_other_tab())
+live saved =
+  storage.slot("dossiers", Map<Int, Dossier>(), on.outside_change: staging.follow_other_tab())
+
 pub live is_save_unreadable = @saved.is_unreadable
 
 // The address names the case, as in ?case=3, so that Back works and a tower can be shared.
