@@ -24,6 +24,7 @@ pub fn Dossier.card(self, question: Question) -> Card? {
 
 // Choosing the card that's already chosen puts it back.
 pub fn Dossier.choose(edit self, card: Card) {
+  claim self == Dossier { ..old self, cards: @cards }
   claim every question: Question {
     @card(question)
       == if question != card.question() {
@@ -58,6 +59,8 @@ pub fn Dossier.theory(self, case: Case) -> Policy? {
 }
 
 pub fn Dossier.record(edit self, schedule: Schedule) {
+  claim self == Dossier { ..old self, experiments: @experiments }
+
   // The notebook only grows, and by no empty or repeated experiment.
   spec is_new = schedule.size() > 0 and not old @experiments.has(schedule)
   claim @experiments == if is_new { old @experiments + [schedule] } else { old @experiments }
@@ -77,6 +80,12 @@ pub fn Dossier.submit(edit self, real: Policy, theory: Policy) -> Verdict {
 
   claim if result is :rejected(shown) { @experiments.has(shown.schedule) }
 
+  // Nothing is lost, and nothing is added but this theory and the schedule that refutes it.
+  claim @staged == old @staged and @cards == old @cards
+  claim @rejected == old @rejected or @rejected == old @rejected + [theory]
+  claim @experiments == old @experiments
+    or (result is :rejected(shown) and @experiments == old @experiments + [shown.schedule])
+
   outcome = judge(real, theory)
   match outcome {
     :accepted => @is_solved = true
@@ -90,4 +99,8 @@ pub fn Dossier.submit(edit self, real: Policy, theory: Policy) -> Verdict {
 }
 
 // Each rejected theory costs a star, but the last one can't be lost.
-pub fn Dossier.stars(self) -> Int { max(1, 3 - @rejected.size) }
+pub fn Dossier.stars(self) -> Int {
+  claim (result == 3) == @rejected.is_empty() and 1 <= result <= 3
+
+  max(1, 3 - @rejected.size)
+}

@@ -59,12 +59,20 @@ pub fn Schedule.free_guest(self) -> Guest? {
 
 // Stages a guest, in place of any trip that they had.
 pub fn Schedule.put(edit self, guest: Guest, trip: Trip) {
+  claim every other: Guest {
+    @trip_of(other) == if other == guest { some(trip) } else { old @trip_of(other) }
+  }
+
   @remove(guest)
   place = @passengers.find_where(other => Int(other.guest) > Int(guest)) else @passengers.size
   @passengers.insert(place, Passenger { guest, trip })
 }
 
 pub fn Schedule.remove(edit self, guest: Guest) {
+  claim every other: Guest {
+    @trip_of(other) == if other == guest { none } else { old @trip_of(other) }
+  }
+
   place = @passengers.find_where(passenger => passenger.guest == guest) else return
   _ = @passengers.remove(place)
 }
