@@ -1,4 +1,4 @@
-import ./policy { Card, all_policies }
+import ./policy { CarName, Card, Question, all_policies, cards_for }
 import ./scene { Scene }
 
 // The judge accepts a theory that agrees on every probe, so this shows that it accepts no wrong
@@ -29,6 +29,29 @@ test "a theory with one wrong card is rejected, early on a short schedule" (
         != replay(theory, shown.schedule).at(shown.tick)
     }
   }
+}
+
+// The judge could name a passenger alone, but a rejection's sketch has only the cars' paths.
+fn is_rejected_by_a_floor(real: Policy, theory: Policy) -> Bool {
+  :rejected(shown) = judge(real, theory) else return false
+  (seen, expected) = (replay(real, shown.schedule), replay(theory, shown.schedule))
+  CarName.all.any(
+    car => seen.at(shown.tick).cab(car).floor != expected.at(shown.tick).cab(car).floor
+  )
+}
+
+test "every theory that's one card out is rejected with a car on the wrong floor" {
+  set_time_limit(120s)
+  question = Question.all[each(0..Question.all.size)]
+  for real in all_policies() {
+    for card in cards_for(question) {
+      expect card == real.card(question) or is_rejected_by_a_floor(real, real.playing(card))
+    }
+  }
+}
+
+test "any wrong theory is rejected with a car on the wrong floor" (real: Policy, theory: Policy) {
+  expect is_rejected_by_a_floor(real, theory) == (theory != real)
 }
 
 test "a wrong idea about parking is shown with one passenger" {
