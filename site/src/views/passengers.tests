@@ -1,4 +1,4 @@
-import test_tabs { css, open_tab, wait }
+import test_tabs { BrowserTab, css, open_tab, wait }
 import ../helpers { hotel_opening, staged, tick }
 
 with test_tabs
@@ -77,4 +77,27 @@ test "cleared passengers can be brought back after another tab has played anothe
   expect first.is_enabled("Undo")
   first.click("Undo")
   expect staged(first) == hotel_opening
+}
+
+// What a field holds after each of five presses of a key.
+fn five_presses(tab: BrowserTab, field: Str, key: Str) -> List<Text> {
+  var values = List<Text>()
+  for _ in 0..5 {
+    tab.press_in(field, key)
+    values.push(tab.value(field))
+  }
+
+  values
+}
+
+test "an arrow key passes over the trip's other end, or stops short of it" {
+  tab = open_tab("/")
+  expect five_presses(tab, "Bea's floor", "down") == ["2", "3", "4", "6", "7"]
+  expect five_presses(tab, "Dot's destination", "up") == ["6", "5", "4", "2", "1"]
+  expect five_presses(tab, "Cal's destination", "down") == ["3", "4", "5", "6", "6"]
+  expect staged(tab) == ["Bea 0: 7 to 5", "Cal 2: 7 to 6", "Dot 5: 3 to 1"]
+
+  // The last press changed nothing, so it left nothing to undo.
+  tab.click("Undo")
+  expect staged(tab)[1] == "Cal 2: 7 to 5"
 }
