@@ -101,3 +101,30 @@ test "an arrow key passes over the trip's other end, or stops short of it" {
   tab.click("Undo")
   expect staged(tab)[1] == "Cal 2: 7 to 5"
 }
+
+test "every arrow key walks its field through the values that are free, and changes no other" {
+  set_time_limit(120s)
+  (walked, other_end) = (each("tick", "floor", "destination"), each(1..=7))
+  free = List.filled_by(7, i => i + 1).filter(floor => floor != other_end)
+  values = if walked == "tick" { List.filled_by(12, i => i) } else { free }
+
+  tab = open_tab("/")
+  (from, to) = if walked == "destination" { (other_end, free[0]) } else { (free[0], other_end) }
+  tab.type("Bea's floor", "{from}")
+  tab.type("Bea's destination", "{to}")
+
+  var at = 0
+  for (key, step) in [("down", 1), ("left", -1), ("right", 1), ("up", -1)] {
+    for _ in values {
+      tab.press_in("Bea's {walked}", key)
+      at = (at + step).clamp(0, values.size - 1)
+      bea = match walked {
+        "tick" => "Bea {values[at]}: {from} to {to}"
+        "floor" => "Bea 0: {values[at]} to {to}"
+        else => "Bea 0: {from} to {values[at]}"
+      }
+
+      expect staged(tab) == [bea] + hotel_opening[1..]
+    }
+  }
+}
