@@ -90,6 +90,33 @@ pub fn Trip.ending_on(self, floor: Floor) -> Trip {
   Trip { tick: @tick, from: if floor == @from { @to } else { @from }, to: floor }
 }
 
+pub type Step = Int where it == -1 or it == 1
+
+// Stepping one end of a trip never turns it around, as choosing a floor outright can.
+pub fn Trip.start_stepped(self, step: Step) -> Trip {
+  claim result.tick == @tick and result.to == @to and result.from == next_floor(@from, step, @to)
+
+  @starting_on(next_floor(@from, step, @to))
+}
+
+pub fn Trip.end_stepped(self, step: Step) -> Trip {
+  claim result.tick == @tick and result.from == @from and result.to == next_floor(@to, step, @from)
+
+  @ending_on(next_floor(@to, step, @from))
+}
+
+// The nearest floor in a step's direction that isn't taken, or the same floor if there's none.
+fn next_floor(floor: Floor, step: Step, taken: Floor) -> Floor {
+  claim result == floor or (result != taken and (result - floor) * step > 0)
+  claim every other in lobby..=top_floor {
+    if other != taken and (other - floor) * step > 0 {
+      result != floor and (other - result) * step >= 0
+    }
+  }
+
+  Floor.of(if floor + step == taken { taken + step } else { floor + step }) else floor
+}
+
 pub fn trip(tick: CallTick, from: Floor, to: Floor) -> Trip {
   require from != to
 

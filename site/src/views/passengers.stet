@@ -1,7 +1,9 @@
 // The staged passengers as a form, which does all that the timeline's gestures do.
 import icons { Icon }
 import ../rules/scene { Journey }
-import ../rules/schedule { CallTick, Floor, Passenger, Schedule, last_call_tick, lobby, top_floor }
+import ../rules/schedule {
+  CallTick, Floor, Passenger, Schedule, Step, last_call_tick, lobby, top_floor,
+}
 import ../state/desk
 import ../state/playback
 import ../state/staging
@@ -77,6 +79,7 @@ view Ticket(passenger: Passenger, journey: Journey) {
       high={top_floor}
       chosen={@trip.from}
       on.pick={staging.put(@guest, @trip.starting_on(Floor.of(value) else return))}
+      on.keydown={staging.put(@guest, @trip.start_stepped(take_arrow(event) else return))}
     />
     <Picker
       caption="to"
@@ -85,6 +88,7 @@ view Ticket(passenger: Passenger, journey: Journey) {
       high={top_floor}
       chosen={@trip.to}
       on.pick={staging.put(@guest, @trip.ending_on(Floor.of(value) else return))}
+      on.keydown={staging.put(@guest, @trip.end_stepped(take_arrow(event) else return))}
     />
     <button
       class="ghost icon small"
@@ -97,15 +101,29 @@ view Ticket(passenger: Passenger, journey: Journey) {
   </li>
 }
 
-view Picker(caption: Str, name: Str, low: Int, high: Int, chosen: Int, on.pick: Int) {
+view Picker(caption: Str, name: Str, low: Int, high: Int, chosen: Int, on.pick: Int, ...select) {
   <label>
     {caption}
-    <select aria-label={name} value={chosen} on.change={on.pick(value)}>
+    <select aria-label={name} value={chosen} on.change={on.pick(value)} ...>
       for number in low..=high {
         <option value="{number}">"{number}"</option>
       }
     </select>
   </label>
+}
+
+// Takes an arrow key from the browser, which would stop on the floor of the trip's other end.
+fn take_arrow(key: KeyEvent) -> Step? {
+  // With these an arrow opens the list, or goes to another page.
+  if key.alt or key.meta { return none }
+  step: Step = match key.key {
+    "ArrowDown" | "ArrowRight" => 1
+    "ArrowUp" | "ArrowLeft" => -1
+    else => return none
+  }
+
+  key.prevent_default()
+  if key.shift or key.ctrl { none } else { step }
 }
 
 fn progress(passenger: Passenger, journey: Journey, tick: Int) -> Text {

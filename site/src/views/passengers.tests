@@ -128,3 +128,17 @@ test "every arrow key walks its field through the values that are free, and chan
     }
   }
 }
+
+test "picking the other end's floor by any other keys still turns the trip around" {
+  tab = open_tab("/")
+  tab.focus("Dot's floor")
+  for key in each("7", "end", "alt+down down down down down enter").split(' ') { tab.press(key) }
+  expect staged(tab)[2] == "Dot 5: 7 to 3"
+}
+
+test "an arrow key that's pressed with another key leaves the trip alone" {
+  tab = open_tab("/")
+  tab.type("Bea's floor", "4")
+  tab.press_in("Bea's floor", each("shift+down", "ctrl+down", "meta+down", "alt+down"))
+  expect staged(tab)[0] == "Bea 0: 4 to 5"
+}
