@@ -124,3 +124,16 @@ test "the game can be played when nothing can be saved, and says so" {
   expect staged(tab) == ["Dot 5: 3 to 7"]
   expect tab.has_text(css("body"), "Your changes couldn't be saved on this device.")
 }
+
+test "the keys still work after a passenger's floor has been typed" {
+  tab = open_tab("/")
+  tab.press_in("Bea's floor", "5")
+  expect staged(tab)[0] == "Bea 0: 5 to 1"
+  tab.press("r")
+  expect tab.is_visible("Pause")
+  tab.press("r")
+  expect not tab.is_visible("Pause")
+  tab.press("a")
+  expect staged(tab) == ["Bea 0: 5 to 1", "Cal 2: 7 to 2", "Dot 5: 3 to 7", "Eli 1: 1 to 7"]
+  expect tab.is_focused("Bea's floor")
+}
