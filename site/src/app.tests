@@ -1,5 +1,6 @@
 import test_tabs { css, open_tab, wait }
 import ./helpers { staged, tick, tower }
+import ./state/keys
 
 with test_tabs
 
@@ -136,4 +137,18 @@ test "the keys still work after a passenger's floor has been typed" {
   tab.press("a")
   expect staged(tab) == ["Bea 0: 5 to 1", "Cal 2: 7 to 2", "Dot 5: 3 to 7", "Eli 1: 1 to 7"]
   expect tab.is_focused("Bea's floor")
+}
+
+test "each key in the help sheet does the same with the focus on any kind of control" {
+  set_time_limit(120s)
+  control =
+    each("Bea's tick", "Bea's floor", "Bea's destination", "Remove Bea", "Tick", "Jade first")
+  (tab, plain) = (open_tab("/"), open_tab("/", browser: "another"))
+  tab.focus(control)
+  for command in keys.commands {
+    before = plain.screen()
+    for it in [tab, plain] { it.press(command.keys.replace("mod", "ctrl")) }
+
+    expect plain.screen() != before and tab.screen() == plain.screen()
+  }
 }
