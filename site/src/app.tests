@@ -152,3 +152,12 @@ test "each key in the help sheet does the same with the focus on any kind of con
     expect plain.screen() != before and tab.screen() == plain.screen()
   }
 }
+
+test "a field whose list is open keeps the keys to itself" {
+  tab = open_tab("/")
+  tab.press_in("Bea's floor", "alt+down")
+  for key in ["a", "escape"] { tab.press(key) }
+  expect staged(tab).size == 3
+  tab.press("a")
+  expect staged(tab).size == 4
+}

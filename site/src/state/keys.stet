@@ -22,7 +22,8 @@ pub var shows_help = false
 pub fn show_help(is_shown: Bool) { @shows_help = is_shown }
 
 pub fn press(key: KeyEvent) {
-  shortcut = @listener.press(key, commands) else return
+  // The only fields that take typing are the passengers', and no shortcut is a digit.
+  shortcut = @listener.press(KeyEvent { ..key, in_text_field: false }, commands) else return
   match shortcut {
     :run => playback.toggle()
     :back => playback.seek(playback.tick - 1)
