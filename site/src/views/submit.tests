@@ -225,3 +225,30 @@ test "watching a rejection brings both towers into view, even on a phone" {
     expect shown.y >= 0.0 and shown.y + shown.height <= F64(height)
   }
 }
+
+const cards_changed = "Your cards were changed in another tab."
+
+// All that a rejection says and sketches of its schedule.
+fn rejection_shown(tab: BrowserTab) -> (List<Text>, List<List<Int>>) {
+  lines = [".real .car-amber", ".real .car-jade", ".theory .car-amber", ".theory .car-jade"]
+  (tab.texts(css(".witnesses, .finding")), lines.map(line => traced_floors(tab, "dialog {line}")))
+}
+
+test "a rejection can't be watched while another tab has changed the cards" {
+  (tab, other) = (open_tab("/"), open_tab("/"))
+  submit_wrong_parking(tab)
+  shown = rejection_shown(tab)
+  expect not tab.is_visible(cards_changed)
+  wait(1s)
+  choose(other, "Waiting", "The middle")
+  wait(1s)
+  expect tab.is_disabled("Watch it happen") and tab.is_visible(cards_changed)
+  expect rejection_shown(tab) == shown
+
+  other.click("Stays put")
+  wait(1s)
+  expect not tab.is_visible(cards_changed)
+  tab.click("Watch it happen")
+  wait(10s)
+  expect tick(tab) == "Tick 4"
+}
