@@ -1,9 +1,11 @@
+import json
 import test_tabs { BrowserTab, css, open_tab, wait }
 import ../helpers {
   choose, hotel_opening, open_with_theory, picture, solve_hotel, staged, stars, tick, tower,
   traced_floors,
 }
 import ../rules/cases { CaseNumber }
+import ../rules/dossier { Dossier }
 import ../rules/policy { CarName, Card }
 
 with test_tabs
@@ -251,4 +253,36 @@ test "a rejection can't be watched while another tab has changed the cards" {
   tab.click("Watch it happen")
   wait(10s)
   expect tick(tab) == "Tick 4"
+}
+
+// What another tab may leave in place of the rejected cards.
+const other_hands: List<List<Card>> = [
+  [:favorite(:jade), :parking(:middle)],
+  [:favorite(:jade), :parking(:lobby)],
+  [:favorite(:amber), :parking(:stays)],
+  [:parking(:stays)],
+  [],
+  [:parking(:stays), :favorite(:jade)],
+]
+
+test "whatever another tab saves, and however late, only the rejected theory is ever watched" {
+  set_time_limit(120s)
+  (cards, is_heard) = (other_hands[each(0..other_hands.size)], each(true, false))
+  tab = open_tab("/")
+  submit_wrong_parking(tab)
+  shown = rejection_shown(tab)
+  theirs = Dossier { staged: cases.stories[0].opening, cards }
+  tab.store(:local, "dossiers", json.encode(Map.of([1], it => (it, theirs))), is_heard: is_heard)
+  wait(1s)
+  if tab.is_enabled("Watch it happen") { tab.click("Watch it happen") }
+  wait(10s)
+
+  saved = json.decode<Map<Int, Dossier>>(tab.stored(:local, "dossiers") else "")
+  if cards.has(:favorite(:jade)) and cards.has(:parking(:stays)) {
+    expect tick(tab) == "Tick 4" and saved.get(1)?.cards == cards
+  } else {
+    expect tick(tab) == "Tick 0" and saved.get(1) == theirs
+    expect tab.is_disabled("Watch it happen") and tab.is_visible(cards_changed)
+    expect rejection_shown(tab) == shown and tab.is_focused("Back to my theory")
+  }
 }
