@@ -77,6 +77,12 @@ pub fn record_experiment() {
 
 pub fn choose(card: Card) { change(it => it.choose(card)) }
 
+// Whether the cards make this theory. It asks the newest save, which this tab may not have heard of.
+pub fn has_theory(theory: Policy) -> Bool {
+  open_case = copy @case
+  change(it => it.theory(open_case) == theory)
+}
+
 pub fn submit(theory: Policy) -> Verdict {
   real = @case.real
   change(it => it.submit(real, theory))

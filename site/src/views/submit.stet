@@ -52,7 +52,11 @@ view Rejected(theory: Policy, shown: Counterexample, on.close) {
   live expected = building.replay(theory, shown.schedule)
   live contrast = narration.contrast(shown.schedule, @seen.at(shown.tick), @expected.at(shown.tick))
 
+  // The stage plays the player's cards, and while this is open only another tab can change them.
+  live is_outdated = desk.theory != theory
+
   fn watch() {
+    if not desk.has_theory(theory) { return }
     staging.stage(shown.schedule)
     playback.play_to_parting()
 
@@ -76,9 +80,17 @@ view Rejected(theory: Policy, shown: Counterexample, on.close) {
     <p class="finding">
       "At tick {shown.tick}, {@contrast else panic("scenes that differ have a contrast")}"
     </p>
+    if @is_outdated {
+      <p class="alert warning" role="alert">"Your cards were changed in another tab."</p>
+    }
     <footer>
-      <button on.click={on.close()}>"Back to my theory"</button>
-      <button class="primary" autofocus on.click={watch()}>
+      <button autofocus={@is_outdated} on.click={on.close()}>"Back to my theory"</button>
+      <button
+        class="primary"
+        autofocus={not @is_outdated}
+        disabled={@is_outdated}
+        on.click={watch()}
+      >
         <Icon name={icons.play}/>"Watch it happen"
       </button>
     </footer>
