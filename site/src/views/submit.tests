@@ -286,3 +286,16 @@ test "whatever another tab saves, and however late, only the rejected theory is 
     expect rejection_shown(tab) == shown and tab.is_focused("Back to my theory")
   }
 }
+
+test "closing Declassified puts the focus on Read the policy" {
+  tab = open_tab("/")
+  tab.press_in("Jade first", "enter")
+  tab.click(css(".slot small", text: "Waiting"))
+  tab.press_in("The middle", "enter")
+  tab.press_in("Submit theory", "enter")
+  tab.press("escape")
+  expect tab.is_focused("Read the policy")
+  tab.press("enter")
+  tab.press_in("Stay here", "enter")
+  expect tab.is_focused("Read the policy")
+}
