@@ -1,5 +1,5 @@
 import test_tabs { css, open_tab, wait }
-import ./helpers { staged, tick, tower }
+import ./helpers { choose, staged, tick, tower }
 import ./state/keys
 
 with test_tabs
@@ -160,4 +160,67 @@ test "a field whose list is open keeps the keys to itself" {
   expect staged(tab).size == 3
   tab.press("a")
   expect staged(tab).size == 4
+}
+
+// A dialog, what another tab does while it's open, and where the focus belongs once it has closed.
+data Visit { opener: Text, waiting: Text, meanwhile: List<Text> = [], closer: Text, focus: Text }
+
+const visits: List<Visit> = [
+  Visit { opener: "How to play", waiting: "Stays put", closer: "Got it", focus: "How to play" },
+  Visit {
+    opener: "Start this case over",
+    waiting: "Stays put",
+    closer: "Cancel",
+    focus: "Start this case over",
+  },
+  Visit {
+    opener: "Submit theory",
+    waiting: "The middle",
+    closer: "Stay here",
+    focus: "Read the policy",
+  },
+  Visit {
+    opener: "Submit theory",
+    waiting: "Stays put",
+    closer: "Back to my theory",
+    focus: "Submit theory",
+  },
+  Visit {
+    opener: "Submit theory",
+    waiting: "Stays put",
+    meanwhile: ["The middle", "Submit theory"],
+    closer: "Back to my theory",
+    focus: "Read the policy",
+  },
+  // "Submit theory" is disabled once a card has gone, so the focus goes to the cards.
+  Visit {
+    opener: "Submit theory",
+    waiting: "Stays put",
+    meanwhile: ["Stays put"],
+    closer: "Back to my theory",
+    focus: "Waiting ?",
+  },
+  Visit {
+    opener: "Submit theory",
+    waiting: "The middle",
+    meanwhile: ["Start this case over", "Start over"],
+    closer: "Stay here",
+    focus: "Waiting ?",
+  },
+]
+
+test "however a dialog is dismissed, the focus goes to what opened it or to what took its place" {
+  set_time_limit(120s)
+  visit = visits[each(0..visits.size)]
+  (tab, other) = (open_tab("/"), open_tab("/"))
+  tab.click("Jade first")
+  choose(tab, "Waiting", visit.waiting)
+  tab.press_in(visit.opener, "enter")
+  wait(1s)
+  other.click(css(".slot small", text: "Waiting"))
+  for step in visit.meanwhile { other.click(step) }
+  wait(1s)
+
+  tab.press_in(visit.closer, each("escape", "enter"))
+  expect tab.count(css("dialog")) == 0 and tab.is_focused(visit.focus)
 }
