@@ -25,29 +25,43 @@ pub view Submit() {
     }
   }
 
+  // A dialog gives the focus back to the button that opened it, but that may since have been
+  // replaced or disabled.
+  fn dismiss() {
+    @reply = none
+    if desk.dossier.is_solved {
+      Window.focus("read-policy")
+    } else if desk.theory is some(_) {
+      Window.focus("submit")
+    } else {
+      Window.focus_match("#habits [aria-selected=true]", 0)
+    }
+  }
+
   <span class="stakes">
     if desk.dossier.is_solved { "Solved" } else { "Worth" }
     <Stars count={desk.dossier.stars()}/>
   </span>
   if desk.dossier.is_solved {
-    <button class="small" on.click={@reply = :solved}>"Read the policy"</button>
+    <button id="read-policy" class="small" on.click={@reply = :solved}>"Read the policy"</button>
   } else {
-    <button class="primary small" disabled={desk.theory is none} on.click={submit()}>
+    <button id="submit" class="primary small" disabled={desk.theory is none} on.click={submit()}>
       <Icon name={icons.stamp}/>"Submit theory"
     </button>
   }
   match @reply {
     none => {}
-    some(:solved) => <Solved on.close={@reply = none}/>
+    some(:solved) => <Solved on.close={dismiss()}/>
     some(:rejected(theory, shown)) => <Rejected
       theory={theory}
       shown={shown}
-      on.close={@reply = none}
+      on.close={dismiss()}
+      on.watch={@reply = none}
     />
   }
 }
 
-view Rejected(theory: Policy, shown: Counterexample, on.close) {
+view Rejected(theory: Policy, shown: Counterexample, on.close, on.watch) {
   live seen = building.replay(desk.case.real, shown.schedule)
   live expected = building.replay(theory, shown.schedule)
   live contrast = narration.contrast(shown.schedule, @seen.at(shown.tick), @expected.at(shown.tick))
@@ -62,7 +76,7 @@ view Rejected(theory: Policy, shown: Counterexample, on.close) {
 
     // On a phone the whole stage doesn't fit, and it's the towers that show every difference.
     Window.scroll_into_view("real")
-    on.close()
+    on.watch()
   }
 
   <dialog.Dialog class="reply" aria-label="Rejected" on.close={on.close()}>
