@@ -1,6 +1,6 @@
 // Puts scenes into words.
 import ./policy { CarName }
-import ./scene { Cab, Place, Replay, Scene }
+import ./scene { Cab, Place, Replay, Scene, first_difference }
 import ./schedule { Passenger, Schedule }
 
 // What happens at one tick, as in "Amber opens on 3. Bea boards Amber."
@@ -45,10 +45,45 @@ pub fn describe(schedule: Schedule, scene: Scene) -> Text {
   sentences.join(" ")
 }
 
+// Where a theory first parts from the real thing, and how. Only `parting` makes one, so the page
+// never has the tick without the sentence.
+pub type Parting { pub readonly tick: Size, pub readonly sentence: Text }
+
+pub fn parting(schedule: Schedule, real: Replay, theory: Replay) -> Parting? {
+  claim match result {
+    some(parted) => first_difference(real, theory) == parted.tick
+      and is_true_of(parted.sentence, schedule, real.at(parted.tick), theory.at(parted.tick))
+    none => every tick: Size { real.at(tick) == theory.at(tick) }
+  }
+
+  tick = try first_difference(real, theory)
+  sentence = contrast(schedule, real.at(tick), theory.at(tick))
+    else panic("scenes that differ have a contrast")
+  Parting { tick, sentence }
+}
+
+// The sentence names a car or a passenger that the scenes disagree about, and gives first what's
+// real and then what the theory has.
+spec fn is_true_of(sentence: Str, schedule: Schedule, real: Scene, theory: Scene) -> Bool {
+  (any car: CarName {
+    real.cab(car) != theory.cab(car)
+      and sentence
+        == "{car.title} is {cab_state(real.cab(car))}, but your theory has it {cab_state(theory.cab(car))}."
+  })
+    or any i, who in schedule.passengers {
+      real.places.get(i) is some(seen)
+        and theory.places.get(i) is some(expected)
+        and seen != expected
+        and sentence
+          == "{who.guest.title} is {whereabouts(who, seen)}, but your theory has {who.guest.title} {whereabouts(who, expected)}."
+    }
+}
+
 // One way in which the real scene differs from the theory's. It's none if they look alike.
-pub fn contrast(schedule: Schedule, real: Scene, theory: Scene) -> Text? {
+fn contrast(schedule: Schedule, real: Scene, theory: Scene) -> Text? {
   require real.places.size == schedule.size() and theory.places.size == schedule.size()
   claim (result is none) == (real == theory)
+  claim if result is some(sentence) { is_true_of(sentence, schedule, real, theory) }
 
   for car in CarName.all {
     (seen, expected) = (real.cab(car), theory.cab(car))

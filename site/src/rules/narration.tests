@@ -39,3 +39,19 @@ test "a contrast can be about a passenger alone" {
   expect contrast(Schedule.of([trip(0, 4, 1)]), real, theory)
     == "Bea is in Amber, but your theory has Bea in Jade."
 }
+
+test "a parting's two halves are each borne out by that tower's description" (
+  real: Policy,
+  theory: Policy,
+  trips: List<schedule.Trip>,
+) {
+  staged = Schedule.of(trips)
+  (one, other) = (building.replay(real, staged), building.replay(theory, staged))
+  parted = parting(staged, one, other) else return
+  (seen, rest) = parted.sentence.cut_text(", but your theory has ")
+  expected = "{seen.cut(' ').0} is {(rest else "").cut(' ').1 else ""}"
+  (real_tower, theory_tower) =
+    (describe(staged, one.at(parted.tick)), describe(staged, other.at(parted.tick)))
+  expect real_tower.contains("{seen}.") and not theory_tower.contains("{seen}.")
+  expect theory_tower.contains(expected) and not real_tower.contains(expected)
+}

@@ -5,8 +5,8 @@ import ../rules/building
 import ../rules/cases { CaseNumber }
 import ../rules/dossier { Dossier }
 import ../rules/evidence
+import ../rules/narration
 import ../rules/policy { Card, Policy }
-import ../rules/scene { first_difference }
 import ../rules/verdict { Verdict }
 import ./staging
 
@@ -29,9 +29,9 @@ pub live theory = @dossier.theory(@case)
 pub live theory_replay = @theory.map(policy => building.replay(policy, @staged))
 pub live cards_missing = @case.hidden.count(question => @dossier.card(question) is none)
 
-// The tick at which the theory parts from the real thing, on the staged schedule.
+// Where and how the theory parts from the real thing, on the staged schedule.
 pub live parting = if @theory_replay is some(other) {
-  first_difference(@real_replay, other)
+  narration.parting(@staged, @real_replay, other)
 } else {
   none
 }

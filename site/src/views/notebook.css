@@ -22,3 +22,4 @@ b { font: 700 0.98rem var(--font-heading); }
 .fit { display: flex; align-items: center; gap: 0.25rem; }
 .match { color: var(--match); }
 .mismatch { color: var(--mismatch); }
+.difference { flex-basis: 100%; text-align: left; white-space: normal; }

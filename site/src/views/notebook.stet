@@ -2,7 +2,7 @@
 import icons { Icon }
 import widgets/dialog
 import ../rules/building
-import ../rules/scene
+import ../rules/narration
 import ../rules/schedule { Schedule }
 import ../state/desk
 import ../state/playback
@@ -49,6 +49,11 @@ action start_over() {
 view Entry(number: Int, schedule: Schedule, ruled_out: Int) {
   live seen = building.replay(desk.case.real, schedule)
   live expected = desk.theory.map(theory => building.replay(theory, schedule))
+  live parting = if @expected is some(other) {
+    narration.parting(schedule, @seen, other)
+  } else {
+    none
+  }
 
   fn open() {
     staging.stage(schedule)
@@ -63,12 +68,11 @@ view Entry(number: Int, schedule: Schedule, ruled_out: Int) {
       <span class="yield">
         if ruled_out == 0 { "Nothing new" } else { "Ruled out {ruled_out.with_commas()}" }
       </span>
-      if @expected is some(expected) {
-        if scene.first_difference(@seen, expected) is some(tick) {
-          <span class="fit mismatch"><Icon name={icons.split}/>"Parts at tick {tick}"</span>
-        } else {
-          <span class="fit match"><Icon name={icons.check}/>"Fits your theory"</span>
-        }
+      if @parting is some(parted) {
+        <span class="fit mismatch"><Icon name={icons.split}/>"Parts at tick {parted.tick}"</span>
+        <span class="difference">{parted.sentence}</span>
+      } else if @expected is not none {
+        <span class="fit match"><Icon name={icons.check}/>"Fits your theory"</span>
       }
     </button>
   </li>

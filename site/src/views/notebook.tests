@@ -1,6 +1,9 @@
 import json
 import test_tabs { css, open_tab, wait }
-import ../helpers { choose, hotel_opening, stage_one, staged, suspects, tick, traced_floors }
+import ../helpers {
+  choose, hotel_opening, open_with_theory, stage_one, staged, suspects, tick, traced_floors,
+}
+import ../rules/cases
 import ../rules/dossier { Dossier }
 import ../rules/schedule { Schedule, trip }
 
@@ -76,4 +79,22 @@ test "the schedule that was watched is kept, even if another tab has just staged
     and suspects(tab) == "2 of 8 policies fit what you've seen"
   tab.click(css("b", text: "Experiment 1"))
   expect staged(tab) == hotel_opening
+}
+
+test "an entry says how the theory parts, as the stage does, for as long as the cards make it so" {
+  tab = open_with_theory(2, cases.numbered(2).real, trips: List.filled(2, trip(0, 4, 5)))
+  choose(tab, "Tied cars", "Jade first")
+  tab.click("Skip to the end")
+  difference = "Bea is in Amber, but your theory has Bea in Jade."
+  expect tab.texts(css(".fit, .difference")) == ["Parts at tick 3", difference]
+  expect tab.texts(css(".comparison")) == ["They part at tick 3. {difference}"]
+
+  tab.click("Amber first")
+  expect tab.texts(css(".fit, .difference")) == ["Fits your theory"]
+  tab.click("Jade first")
+  choose(tab, "Which car", "Closest car")
+  expect tab.texts(css(".fit, .difference"))
+    == ["Parts at tick 1", "Amber is shut on 3, but your theory has it shut on 2."]
+  tab.click("Closest car")
+  expect tab.texts(css(".fit, .difference")).is_empty()
 }

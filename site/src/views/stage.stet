@@ -1,6 +1,5 @@
 // The tower and the timeline, side by side, with their floors lined up.
 import icons { Icon }
-import ../rules/narration
 import ../state/desk
 import ../state/playback
 import ./help { Steps }
@@ -61,13 +60,12 @@ view Legend() {
 
 view Comparison() {
   <p class="comparison" role="status">
-    if desk.theory_replay is some(replay) and desk.staged.size() > 0 {
-      if playback.seen_parting is some(tick) {
-        difference = narration.contrast(desk.staged, desk.real_replay.at(tick), replay.at(tick))
-        <button class="link mismatch" on.click={playback.seek(tick)}>
-          <Icon name={icons.split}/>"They part at tick {tick}."
+    if desk.theory is not none and desk.staged.size() > 0 {
+      if playback.seen_parting is some(parted) {
+        <button class="link mismatch" on.click={playback.seek(parted.tick)}>
+          <Icon name={icons.split}/>"They part at tick {parted.tick}."
         </button>
-        " {difference else panic("scenes that differ have a contrast")}"
+        " {parted.sentence}"
       } else if playback.is_at_end {
         <span class="match"><Icon name={icons.check}/>"Your theory matches on this schedule."</span>
       }

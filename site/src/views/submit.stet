@@ -31,7 +31,7 @@ pub view Submit() {
     @reply = none
     if desk.dossier.is_solved {
       Window.focus("read-policy")
-    } else if desk.theory is some(_) {
+    } else if desk.theory is not none {
       Window.focus("submit")
     } else {
       Window.focus_match("#habits [aria-selected=true]", 0)
@@ -64,7 +64,8 @@ pub view Submit() {
 view Rejected(theory: Policy, shown: Counterexample, on.close, on.watch) {
   live seen = building.replay(desk.case.real, shown.schedule)
   live expected = building.replay(theory, shown.schedule)
-  live contrast = narration.contrast(shown.schedule, @seen.at(shown.tick), @expected.at(shown.tick))
+  live parted = narration.parting(shown.schedule, @seen, @expected)
+    else panic("a theory is rejected only where it parts from the real thing")
 
   // The stage plays the player's cards, and while this is open only another tab can change them.
   live is_outdated = desk.theory != theory
@@ -91,9 +92,7 @@ view Rejected(theory: Policy, shown: Counterexample, on.close, on.watch) {
       }
     </ul>
     <Sketch schedule={shown.schedule} seen={@seen} expected={@expected}/>
-    <p class="finding">
-      "At tick {shown.tick}, {@contrast else panic("scenes that differ have a contrast")}"
-    </p>
+    <p class="finding">"At tick {@parted.tick}, {@parted.sentence}"</p>
     if @is_outdated {
       <p class="alert warning" role="alert">"Your cards were changed in another tab."</p>
     }

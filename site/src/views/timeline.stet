@@ -68,7 +68,7 @@ pub view Timeline() {
       on.pointerleave={@hovered = none}
     >
       <Grid columns={@columns}/>
-      if playback.seen_parting is some(tick) { <Parting tick={tick}/> }
+      if playback.seen_parting is some(parted) { <Parting tick={parted.tick}/> }
       <text class="prompt" x={margin + 4} y="22">{prompt()}</text>
       <clipPath id="played">
         <rect
