@@ -2,7 +2,7 @@ import json
 import test_tabs { BoundingBox, BrowserTab, css, open_tab }
 import ./rules/dossier { Dossier }
 import ./rules/policy { CarName, Policy, Question }
-import ./rules/schedule { Guest, Schedule, Trip }
+import ./rules/schedule { Guest, Schedule, Trip, trip }
 
 // What a tower shows, in the words that it gives a screen reader.
 pub fn tower(tab: BrowserTab, selector: Str) -> Text {
@@ -11,18 +11,40 @@ pub fn tower(tab: BrowserTab, selector: Str) -> Text {
 
 pub fn tick(tab: BrowserTab) -> Text { tab.texts(css(".commentary strong")).join("") }
 
-// The floor at each tick of a line on the timeline, read back from its points. Tick 0 is at x = 37
-// and ticks are 30 apart. Floor 7's row starts at y = 40, and rows are 48 high.
-pub fn traced_floors(tab: BrowserTab, selector: Str) -> List<Int> {
+// The x and y of a car's line at each tick.
+pub fn traced_points(tab: BrowserTab, selector: Str) -> List<(Int, Int)> {
   points = tab.attribute(css("{selector} polyline"), "points") else panic("there's no such line")
-  var floors = List<Int>()
-  for point in points.split(' ') {
+  points.split(' ').list().map(point => {
     (x, y) = point.cut(',')
-    expect x.to_int() == 37 + 30 * floors.size
-    floors.push(7 - (((y else "").to_int() else panic("a point has no y")) - 40) / 48)
+    (x.to_int() else panic("a point has no x"), (y else "").to_int() else panic("a point has no y"))
+  })
+}
+
+// The floor at each tick of a line, read back from its points. On the timeline, tick 0 is at x = 37
+// and ticks are 30 apart. A sketch spreads them evenly. Floor 7's row starts at y = 40, and rows are
+// 48 high.
+pub fn traced_floors(tab: BrowserTab, selector: Str) -> List<Int> {
+  points = traced_points(tab, selector)
+  for at, (x, _) in points {
+    if selector.starts_with("#timeline") {
+      expect x == 37 + 30 * at
+    } else if at > 0 {
+      gap = x - points[at - 1].0
+      expect gap > 0 and (gap - (points[1].0 - points[0].0)).abs() <= 1
+    }
   }
 
-  floors
+  points.map(((_, y)) => 7 - (y - 40) / 48)
+}
+
+// The ticks at which a sketch's lines are inside its mark.
+pub fn marked_ticks(tab: BrowserTab, selector: Str) -> List<Int> {
+  mark = css("{selector} .sketch .mark")
+  if tab.count(mark) == 0 { return [] }
+  left = tab.attribute(mark, "x")?.to_int() else panic("the mark has no x")
+  width = tab.attribute(mark, "width")?.to_int() else panic("the mark has no width")
+  points = traced_points(tab, "{selector} .sketch .real .car-amber")
+  List.filled_by(points.size, at => at).filter(at => left <= points[at].0 <= left + width)
 }
 
 // The staged passengers, as in "Bea 0: 1 to 5".
@@ -69,6 +91,16 @@ pub fn open_with_theory(number: Int, theory: Policy, trips: [Trip] = []) -> Brow
   tab.set_reduced_motion(true)
   tab.store(:local, "dossiers", json.encode(Map.of([number], it => (it, dossier))))
   tab.reload()
+  tab
+}
+
+// Plays a schedule of 53 ticks to its end, with a theory that parts from it at tick 9.
+pub fn open_long_replay() -> BrowserTab {
+  theory = Policy { dispatch: :zones, favorite: :amber, momentum: :finishes, priority: :farthest, stop_tie: :higher, on_the_way: :express, parking: :ends }
+  trips = [trip(7, 7, 1), trip(9, 3, 1), trip(3, 4, 3), trip(4, 7, 2), trip(7, 5, 1), trip(11, 6, 1)]
+  tab = open_with_theory(8, theory, trips: trips)
+  tab.click("Skip to the end")
+  expect tick(tab) == "Tick 53"
   tab
 }
 

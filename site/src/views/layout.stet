@@ -12,11 +12,19 @@ pub fn slab(floor: Floor) -> Int { ground_level - (floor - 1) * floor_height }
 
 pub fn eye_level(floor: Floor) -> Int { slab(floor) - floor_height / 2 }
 
-// The timeline has a column for each tick, after a margin for the floors' numbers.
+// A column for each tick, from `left` onward, with `count` of them to each `width`.
+pub data Columns { left: Int, width: Int, count: Int } where count >= 1
+
+pub fn Columns.edge(self, tick: Int) -> Int { @left + tick * @width / @count }
+
+pub fn Columns.middle(self, tick: Int) -> Int { @left + (2 * tick + 1) * @width / (2 * @count) }
+
+// The timeline's come after a margin for the floors' numbers.
 pub const margin = 22
 pub const tick_width = 30
+pub const timeline_columns = Columns { left: margin, width: tick_width, count: 1 }
 
-pub fn tick_x(tick: Int) -> Int { margin + tick * tick_width + tick_width / 2 }
+pub fn tick_x(tick: Int) -> Int { timeline_columns.middle(tick) }
 
 pub const staging_width = (last_call_tick + 1) * tick_width
 

@@ -64,7 +64,7 @@ view Entry(number: Int, schedule: Schedule, ruled_out: Int) {
   <li>
     <button class="plain" aria-current={schedule == desk.staged} on.click={open()}>
       <b>"Experiment {number}"</b>
-      <Sketch schedule={schedule} seen={@seen} expected={@expected}/>
+      <Sketch schedule={schedule} seen={@seen} expected={@expected} parting={@parting}/>
       <span class="yield">
         if ruled_out == 0 { "Nothing new" } else { "Ruled out {ruled_out.with_commas()}" }
       </span>

@@ -1,7 +1,8 @@
 import json
-import test_tabs { css, open_tab, wait }
+import test_tabs { BrowserTab, css, open_tab, wait }
 import ../helpers {
-  choose, hotel_opening, open_with_theory, stage_one, staged, suspects, tick, traced_floors,
+  choose, hotel_opening, marked_ticks, open_long_replay, open_with_theory, stage_one, staged,
+  suspects, tick, traced_floors,
 }
 import ../rules/cases
 import ../rules/dossier { Dossier }
@@ -87,14 +88,42 @@ test "an entry says how the theory parts, as the stage does, for as long as the 
   tab.click("Skip to the end")
   difference = "Bea is in Amber, but your theory has Bea in Jade."
   expect tab.texts(css(".fit, .difference")) == ["Parts at tick 3", difference]
+  expect marked_ticks(tab, "li") == [3]
   expect tab.texts(css(".comparison")) == ["They part at tick 3. {difference}"]
 
   tab.click("Amber first")
   expect tab.texts(css(".fit, .difference")) == ["Fits your theory"]
+  expect marked_ticks(tab, "li").is_empty()
   tab.click("Jade first")
   choose(tab, "Which car", "Closest car")
   expect tab.texts(css(".fit, .difference"))
     == ["Parts at tick 1", "Amber is shut on 3, but your theory has it shut on 2."]
+  expect marked_ticks(tab, "li") == [1]
   tab.click("Closest car")
-  expect tab.texts(css(".fit, .difference")).is_empty()
+  expect tab.texts(css(".fit, .difference")).is_empty() and marked_ticks(tab, "li").is_empty()
+}
+
+// How far it is from the lobby to the top floor, in the only entry's sketch.
+fn sketch_height(tab: BrowserTab) -> F64 {
+  floors = tab.bounding_boxes(css(".sketch .floor"))
+  expect floors.size == 7
+  floors[0].y - floors[6].y
+}
+
+test "a long replay's sketch is as tall as a short one's, and all of it is in its entry" {
+  set_time_limit(120s)
+  width = each(390, 1280)
+  short = open_with_theory(2, cases.numbered(2).real, trips: List.filled(2, trip(0, 4, 5)))
+  short.click("Skip to the end")
+  short.resize(width, 760)
+  full_height = sketch_height(short)
+  short.close()
+
+  tab = open_long_replay()
+  tab.resize(width, 760)
+  expect (sketch_height(tab) - full_height).abs() < 0.1 and full_height > 80.0
+  expect marked_ticks(tab, "li") == [9]
+  expect tab.texts(css(".difference")) == ["Amber is shut on 4, but your theory has it shut on 2."]
+  (sketch, lines) = (tab.bounding_box(css(".sketch")), tab.bounding_box(css(".sketch .real")))
+  expect sketch.x <= lines.x and lines.x + lines.width <= sketch.x + sketch.width
 }

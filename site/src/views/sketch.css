@@ -1,3 +1,5 @@
-.sketch { --trace-width: 5px; width: 100%; height: var(--sketch-height, 6.2rem); }
+.sketch { --trace-width: 4px; display: block; width: 100%; height: auto; }
 .floor { stroke: var(--border); stroke-width: 2; }
 .guest { fill: var(--guest); stroke: var(--guest); stroke-width: 3; }
+.mark { fill: #ff7b7233; stroke: var(--mismatch); stroke-width: 2; stroke-dasharray: 7 5; }
+.pointer { fill: var(--mismatch); }

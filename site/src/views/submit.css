@@ -1,7 +1,5 @@
 .stakes { display: flex; align-items: center; gap: 0.4rem; margin-right: 0.6rem; color: var(--muted-foreground); }
 
-.reply { --sketch-height: 10rem; }
-
 .reply .stamp {
   width: fit-content;
   margin: 0.4rem auto 1.1rem;

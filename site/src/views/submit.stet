@@ -91,7 +91,7 @@ view Rejected(theory: Policy, shown: Counterexample, on.close, on.watch) {
         </li>
       }
     </ul>
-    <Sketch schedule={shown.schedule} seen={@seen} expected={@expected}/>
+    <Sketch schedule={shown.schedule} seen={@seen} expected={@expected} parting={@parted}/>
     <p class="finding">"At tick {@parted.tick}, {@parted.sentence}"</p>
     if @is_outdated {
       <p class="alert warning" role="alert">"Your cards were changed in another tab."</p>

@@ -2,7 +2,7 @@ import json
 import test_tabs { BrowserTab, css, open_tab, wait }
 import ../helpers {
   choose, hotel_opening, open_with_theory, picture, solve_hotel, staged, stars, tick, tower,
-  traced_floors,
+  traced_floors, traced_points, marked_ticks,
 }
 import ../rules/cases { CaseNumber }
 import ../rules/dossier { Dossier }
@@ -184,7 +184,8 @@ fn sketched(tab: BrowserTab, lines: Str, at: Size) -> Text {
   CarName.all
     .map(car => {
       line = "dialog {lines} .car-{car.name}"
-      state = if tab.count(css("{line} .stop[cx='{37 + 30 * at}']")) == 1 { "open" } else { "shut" }
+      (x, _) = traced_points(tab, line)[at]
+      state = if tab.count(css("{line} .stop[cx='{x}']")) == 1 { "open" } else { "shut" }
       "{car.title} {state} on {traced_floors(tab, line)[at]}"
     })
     .join(", ")
@@ -198,6 +199,7 @@ test "each kind of rejection is told, sketched and then played up to its differe
   expect tab.texts(css(".finding")) == ["At tick {rejection.tick}, {rejection.finding}"]
   expect rejection.real.starts_with(sketched(tab, ".real", rejection.tick))
   expect rejection.theory.starts_with(sketched(tab, ".theory", rejection.tick))
+  expect marked_ticks(tab, "dialog") == [rejection.tick]
 
   tab.click("Watch it happen")
   expect tab.is_visible("Pause")
