@@ -21,8 +21,8 @@ pub fn traced_points(tab: BrowserTab, selector: Str) -> List<(Int, Int)> {
 }
 
 // The floor at each tick of a line, read back from its points. On the timeline, tick 0 is at x = 37
-// and ticks are 30 apart. A sketch spreads them evenly. Floor 7's row starts at y = 40, and rows are
-// 48 high.
+// and ticks are 30 apart. A sketch spreads them evenly. Floor 7's row starts at y = 40, and rows
+// are 48 high.
 pub fn traced_floors(tab: BrowserTab, selector: Str) -> List<Int> {
   points = traced_points(tab, selector)
   for at, (x, _) in points {
@@ -96,8 +96,19 @@ pub fn open_with_theory(number: Int, theory: Policy, trips: [Trip] = []) -> Brow
 
 // Plays a schedule of 53 ticks to its end, with a theory that parts from it at tick 9.
 pub fn open_long_replay() -> BrowserTab {
-  theory = Policy { dispatch: :zones, favorite: :amber, momentum: :finishes, priority: :farthest, stop_tie: :higher, on_the_way: :express, parking: :ends }
-  trips = [trip(7, 7, 1), trip(9, 3, 1), trip(3, 4, 3), trip(4, 7, 2), trip(7, 5, 1), trip(11, 6, 1)]
+  theory = Policy {
+    dispatch: :zones,
+    favorite: :amber,
+    momentum: :finishes,
+    priority: :farthest,
+    stop_tie: :higher,
+    on_the_way: :express,
+    parking: :ends,
+  }
+
+  trips = [
+    trip(7, 7, 1), trip(9, 3, 1), trip(3, 4, 3), trip(4, 7, 2), trip(7, 5, 1), trip(11, 6, 1),
+  ]
   tab = open_with_theory(8, theory, trips: trips)
   tab.click("Skip to the end")
   expect tick(tab) == "Tick 53"

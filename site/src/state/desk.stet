@@ -77,7 +77,8 @@ pub fn record_experiment() {
 
 pub fn choose(card: Card) { change(it => it.choose(card)) }
 
-// Whether the cards make this theory. It asks the newest save, which this tab may not have heard of.
+// Whether the cards make this theory. It asks the newest save, which this tab may not have heard
+// of.
 pub fn has_theory(theory: Policy) -> Bool {
   open_case = copy @case
   change(it => it.theory(open_case) == theory)

@@ -13,7 +13,11 @@ pub live tick = min(@position, @last_tick)
 pub live is_at_end = @tick == @last_tick
 
 // A parting is only pointed out once the playhead has reached it.
-pub live seen_parting = if desk.parting is some(parted) and parted.tick <= @tick { parted } else { none }
+pub live seen_parting = if desk.parting is some(parted) and parted.tick <= @tick {
+  parted
+} else {
+  none
+}
 
 pub fn toggle() {
   if @is_at_end { @position = 0 }

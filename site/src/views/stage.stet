@@ -3,11 +3,18 @@ import icons { Icon }
 import ../state/desk
 import ../state/playback
 import ./help { Steps }
+import ./legend { Legend, Symbol }
 import ./timeline { Timeline }
 import ./tower { EmptyTower, Tower }
 import ./transport { Commentary, Transport }
 
 pub view Stage() {
+  live symbols: List<Symbol> = if desk.theory is none {
+    [:stop, :wait]
+  } else {
+    [:stop, :wait, :band]
+  }
+
   <section id="stage" class="stage" aria-label="The elevators">
     <figure id="real">
       <figcaption>"The real thing"</figcaption>
@@ -22,7 +29,7 @@ pub view Stage() {
       <Blueprint/>
     </figure>
     <figure class="chart">
-      <figcaption>"Timeline" <Legend/></figcaption>
+      <figcaption>"Timeline" <Legend symbols={@symbols}/></figcaption>
       <Timeline/>
     </figure>
     <div class="controls"><Transport/></div>
@@ -48,14 +55,6 @@ view Blueprint() {
       "Choose {desk.cards_missing.with_noun("more card", "more cards")} below, and your theory will run here."
     </p>
   }
-}
-
-view Legend() {
-  <span class="legend">
-    <span><i class="stop"></i>"doors open"</span>
-    <span><i class="wait"></i>"waiting"</span>
-    if desk.theory is not none { <span><i class="band"></i>"your theory"</span> }
-  </span>
 }
 
 view Comparison() {

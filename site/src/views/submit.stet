@@ -8,6 +8,7 @@ import ../rules/verdict { Counterexample }
 import ../state/desk
 import ../state/playback
 import ../state/staging
+import ./legend { Legend }
 import ./sketch { Sketch }
 import ./stars { Stars }
 import ./wording { asking, face_of }
@@ -91,7 +92,14 @@ view Rejected(theory: Policy, shown: Counterexample, on.close, on.watch) {
         </li>
       }
     </ul>
-    <Sketch schedule={shown.schedule} seen={@seen} expected={@expected} parting={@parted}/>
+    <Sketch
+      schedule={shown.schedule}
+      seen={@seen}
+      expected={@expected}
+      parting={@parted}
+      is_numbered={true}
+    />
+    <Legend class="key" symbols={[:line, :band, :stop]}/>
     <p class="finding">"At tick {@parted.tick}, {@parted.sentence}"</p>
     if @is_outdated {
       <p class="alert warning" role="alert">"Your cards were changed in another tab."</p>

@@ -214,6 +214,37 @@ test "each kind of rejection is told, sketched and then played up to its differe
   expect picture(tab, "#real") == picture(tab, "#theory")
 }
 
+// The second replay is too long for every tick to have a number.
+test "a rejection's sketch fills the dialog, numbers its floors and ticks, and has a key" {
+  set_time_limit(120s)
+  (number, mistake, named, ticks): (CaseNumber, Card, Int, Text) = each(
+    (1, :parking(:stays), 4, "0 1 2 3 4 5 6"),
+    (1021, :on_the_way(:express), 2, "0 2 4 6 8 10 12 14 16 18 20 22 24"),
+  )
+
+  tab = open_with_theory(number, cases.numbered(number).real.playing(mistake))
+  tab.click("Submit theory")
+  tab.resize(each(390, 1280), 760)
+  expect tab.texts(css("dialog .legend span")) == ["the real thing", "your theory", "doors open"]
+  expect tab.texts(css("dialog .floor-number")).join(" ") == "1 2 3 4 5 6 7"
+  expect tab.texts(css("dialog .tick-number")).join(" ") == ticks
+  expect tab.texts(css("dialog .marked")) == ["{named}"]
+
+  floors = tab.bounding_boxes(css("dialog .floor"))
+  for i, label in tab.bounding_boxes(css("dialog .floor-number")) {
+    expect label.y < floors[i].y < label.y + label.height and label.height > 10.0
+  }
+
+  numbers = tab.bounding_boxes(css("dialog .tick-number"))
+  for i in 1..numbers.size {
+    expect numbers[i - 1].x + numbers[i - 1].width < numbers[i].x
+  }
+
+  (mark, marked) = (tab.bounding_box(css("dialog .mark")), tab.bounding_box(css("dialog .marked")))
+  expect mark.x < marked.x + marked.width / 2.0 < mark.x + mark.width
+  expect tab.bounding_box(css("dialog .real")).width > 0.7 * tab.bounding_box(css(".finding")).width
+}
+
 test "watching a rejection brings both towers into view, even on a phone" {
   set_time_limit(120s)
   (width, height) = each((340, 560), (390, 700), (1280, 560))

@@ -19,8 +19,10 @@ pub view Traces(replay: Replay, until: Size, columns: Columns = timeline_columns
 
 view Trace(replay: Replay, car: CarName, until: Size, columns: Columns) {
   live cabs = List.filled_by(until + 1, tick => replay.at(tick).cab(car))
-  live points =
-    List.filled_by(@cabs.size, tick => "{columns.middle(tick)},{eye_level(@cabs[tick].floor) + lane(car)}")
+  live points = List.filled_by(
+    @cabs.size,
+    tick => "{columns.middle(tick)},{eye_level(@cabs[tick].floor) + lane(car)}",
+  )
 
   <g class="trace car-{car.name}">
     <polyline points={@points.join(" ")}/>
