@@ -63,10 +63,11 @@ figcaption {
 /* In a narrow window the towers share a row, and shrink if they must. The timeline scrolls. */
 @media (width < 60rem) {
   .stage {
-    grid-template: "real theory" "controls controls" "chart chart" "remarks remarks" / minmax(0, 1fr) minmax(0, 1fr);
+    grid-template: "real theory" "controls controls" "remarks remarks" "chart chart" / minmax(0, 1fr) minmax(0, 1fr);
     gap: 0.6rem;
   }
 
-  .remarks { min-height: 4.2rem; }
+  /* There's room for four lines, so that the timeline keeps still as the remarks come and go. */
+  .remarks { min-height: 4lh; scroll-margin-bottom: 2lh; }
   figure:not(.chart) { width: 100%; max-width: 236px; justify-self: center; }
 }

@@ -33,7 +33,7 @@ pub view Stage() {
       <Timeline/>
     </figure>
     <div class="controls"><Transport/></div>
-    <div class="remarks">
+    <div id="remarks" class="remarks">
       <Commentary/>
       <Comparison/>
     </div>

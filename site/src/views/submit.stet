@@ -76,7 +76,8 @@ view Rejected(theory: Policy, shown: Counterexample, on.close, on.watch) {
     staging.stage(shown.schedule)
     playback.play_to_parting()
 
-    // On a phone the whole stage doesn't fit, and it's the towers that show every difference.
+    // On a phone the whole stage doesn't fit. If not even these two do, the towers matter more.
+    Window.scroll_into_view("remarks")
     Window.scroll_into_view("real")
     on.watch()
   }

@@ -245,20 +245,32 @@ test "a rejection's sketch fills the dialog, numbers its floors and ticks, and h
   expect tab.bounding_box(css("dialog .real")).width > 0.7 * tab.bounding_box(css(".finding")).width
 }
 
-test "watching a rejection brings both towers into view, even on a phone" {
-  set_time_limit(120s)
-  (width, height) = each((340, 560), (390, 700), (1280, 560))
-  tab = open_tab("/")
-  tab.resize(width, height)
-  submit_wrong_parking(tab)
+// Presses the button, and expects to end with both towers, the tick and the difference in view.
+fn watch_in_window(tab: BrowserTab, width: Int, height: Int) {
   tab.click("Watch it happen")
   wait(5s)
-  towers = tab.bounding_boxes(css(".tower"))
-  expect towers.size == 2
-  for shown in towers {
+  parts = tab.bounding_boxes(css(".tower, .commentary, .comparison"))
+  expect parts.size == 4 and tab.has_text(css(".comparison"), "but your theory has")
+  for shown in parts {
     expect shown.x >= 0.0 and shown.x + shown.width <= F64(width)
     expect shown.y >= 0.0 and shown.y + shown.height <= F64(height)
   }
+}
+
+test "watching a rejection brings the towers and the remarks into view, even on a phone" {
+  set_time_limit(120s)
+  (width, height) = each((340, 560), (390, 700), (390, 760), (1280, 560))
+  tab = open_tab("/")
+  tab.resize(width, height)
+  submit_wrong_parking(tab)
+  watch_in_window(tab, width, height)
+}
+
+test "long remarks end in view too, even if the towers already were" {
+  set_time_limit(120s)
+  tab = submit_theory(rejections[each(6, 7)])
+  tab.resize(390, 640)
+  watch_in_window(tab, 390, 640)
 }
 
 const cards_changed = "Your cards were changed in another tab."
