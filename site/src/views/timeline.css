@@ -1,4 +1,6 @@
 #timeline {
+  display: grid;
+  grid-template-columns: minmax(max-content, 1fr);
   overflow-x: auto;
   border-radius: 10px;
   background: var(--card);
@@ -7,8 +9,22 @@
   user-select: none;
 }
 
-svg { display: block; min-width: 100%; max-width: none; }
+svg { grid-area: 1 / 1; display: block; min-width: 100%; max-width: none; }
 text { text-anchor: middle; }
+
+/* It's narrower than the margin, which a crowd at tick 0 overhangs. */
+.floor-numbers {
+  grid-area: 1 / 1;
+  position: sticky;
+  left: 0;
+  width: 18px;
+  border-left: 1px solid var(--border);
+  background: linear-gradient(var(--card) 0 0) center / 100% calc(100% - 2px) no-repeat;
+  color: var(--muted-foreground);
+  font-size: 11px;
+}
+.floor-numbers div { display: grid; place-items: center; padding-left: 3px; border-top: 1px solid var(--border); }
+.floor-numbers.aiming { pointer-events: none; }
 
 .stage-zone { fill: #ffffff09; cursor: crosshair; }
 .prompt { fill: var(--muted-foreground); font-size: 12.5px; text-anchor: start; }

@@ -95,6 +95,22 @@ pub view Timeline() {
       />
       <Tokens hovered={@hovered}/>
     </svg>
+    <FloorNumbers/>
+  </div>
+}
+
+// These stay put as the timeline scrolls under them. Nobody can be placed on a dot that they hide,
+// but a press on one can still give a destination.
+view FloorNumbers() {
+  <div
+    class="floor-numbers"
+    class.aiming={pointer.gesture is not none}
+    style.padding-top="{roof_height}px"
+    aria-hidden="true"
+  >
+    for floor in reverse lobby..=top_floor {
+      <div style.height="{layout.floor_height}px">"{floor}"</div>
+    }
   </div>
 }
 
@@ -118,7 +134,6 @@ view Grid(columns: Int) {
   <line class="floor-line" x2="100%" y1={roof_height} y2={roof_height}/>
   for floor in lobby..=top_floor {
     <line class="floor-line" x2="100%" y1={slab(floor)} y2={slab(floor)}/>
-    <text class="label" x={margin / 2} y={eye_level(floor) + 4}>"{floor}"</text>
     for tick in 0..=last_call_tick {
       <circle class="peg" cx={tick_x(tick)} cy={eye_level(floor)} r="1.5"/>
     }

@@ -1,5 +1,5 @@
 import test_tabs { css, open_tab }
-import ../helpers { traced_floors }
+import ../helpers { hotel_opening, open_long_replay, staged, traced_floors }
 
 with test_tabs
 
@@ -44,4 +44,37 @@ test "passengers in one cell are fanned out, so that each can be seen and dragge
   expect tab.attribute(css(".token.guest-cal"), "transform") == "translate(43 0)"
   expect tab.attribute(css(".token.guest-bea .body"), "cy") == "344"
   expect tab.attribute(css(".token.guest-cal .body"), "cy") == "360"
+}
+
+test "the floor numbers stay in sight beside their rows, however far the timeline has scrolled" {
+  set_time_limit(120s)
+  tab = open_long_replay()
+  tab.resize(each(390, 1280), 800)
+  for step in ["Back one tick", "Replay"] {
+    tab.click("Skip to the end")
+    tab.click(step)
+    (window, chart) = (tab.bounding_box(css("#timeline")), tab.bounding_box(css("#timeline svg")))
+    expect (chart.x < window.x) == (step == "Back one tick")
+    expect tab.texts(css(".floor-numbers div")).join(" ") == "7 6 5 4 3 2 1"
+    for row, number in tab.bounding_boxes(css(".floor-numbers div")) {
+      expect window.x <= number.x <= window.x + 2.0 and number.y == chart.y + F64(40 + 48 * row)
+    }
+  }
+}
+
+test "a press on a floor's number places nobody behind it, but can give a destination" {
+  tab = open_tab("/")
+  tab.resize(390, 800)
+  tab.click("Skip to the end")
+  tab.click(css(".floor-numbers div", text: "4"))
+  expect tab.count(css(".option")) == 0 and staged(tab) == hotel_opening
+
+  tab.type("Tick", "0")
+  for (x, y) in [(277.0, 208.0), (11.0, 112.0)] {
+    tab.point_at(css("#timeline svg"), x, y)
+    tab.pointer_down()
+    tab.pointer_up()
+  }
+
+  expect staged(tab) == hotel_opening + ["Eli 8: 4 to 6"]
 }
