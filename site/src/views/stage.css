@@ -1,6 +1,6 @@
 .stage {
   display: grid;
-  grid-template: "real theory chart" "controls controls remarks" / 236px 236px minmax(0, 1fr);
+  grid-template: "real theory chart" "controls controls remarks" / 244px 244px minmax(0, 1fr);
   gap: 0.5rem 1rem;
 }
 
@@ -69,5 +69,5 @@ figcaption {
 
   /* There's room for four lines, so that the timeline keeps still as the remarks come and go. */
   .remarks { min-height: 4lh; scroll-margin-bottom: 2lh; }
-  figure:not(.chart) { width: 100%; max-width: 236px; justify-self: center; }
+  figure:not(.chart) { width: 100%; max-width: 244px; justify-self: center; }
 }

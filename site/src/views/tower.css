@@ -39,7 +39,9 @@ text { text-anchor: middle; }
 
 .figure { fill: var(--guest); }
 .figure circle, .figure path { stroke: #0a1020; stroke-width: 0.8; }
-.figure.absent, .delivered .destination { opacity: 0; }
-.figure.delivered { opacity: 0.6; }
+.figure.absent { opacity: 0; }
+.figure.delivered { opacity: 0.8; }
+.delivered .destination { display: none; }
+.ledge { fill: var(--trim, var(--brass)); }
 .initial { fill: #0a1020; font-size: 10px; font-weight: 700; }
 .destination { font-size: 10px; font-weight: 700; }

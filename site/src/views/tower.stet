@@ -7,7 +7,7 @@ import ../rules/schedule { Passenger, Schedule, lobby, top_floor }
 import ./layout { floor_height, ground_level, picture_height, roof_height, slab }
 import ./spots { Spot, shaft_x, spot }
 
-const width = 236
+const width = 244
 const shaft_width = 48
 
 pub view Tower(title: Str, schedule: Schedule, scene: Scene) {
@@ -92,15 +92,20 @@ view Doors(car: CarName, cab: Cab) {
 
 // A passenger wears their initial, and has their destination over their head until they reach it.
 view Figure(passenger: Passenger, place: Place, spot: Spot) {
+  live torso = if spot.tier == :only { 12 } else { 7 }
+
   <g
     class="figure glides guest-{passenger.guest.name}"
     class.absent={place == :absent}
     class.delivered={place == :delivered}
     style.transform="translate({spot.x}px, {spot.y}px)"
   >
-    <circle cy="-23" r="4.2"/>
-    <path d="M -6 -1 v -12 a 5 5 0 0 1 5 -5 h 2 a 5 5 0 0 1 5 5 v 12 Z"/>
-    <text class="initial" y="-5">{passenger.guest.initial()}</text>
+    if spot.tier == :upper { <rect class="ledge" x="-7" y="-1" width="14" height="1.5"/> }
+    <circle cy={-11 - @torso} r="4.2"/>
+    <path d="M -6 -1 v {-@torso} a 5 5 0 0 1 5 -5 h 2 a 5 5 0 0 1 5 5 v {@torso} Z"/>
+    <text class="initial" y={if spot.tier == :only { -5 } else { -3 }}>
+      {passenger.guest.initial()}
+    </text>
     <text class="destination" y="-30">"{passenger.trip.to}"</text>
   </g>
 }
