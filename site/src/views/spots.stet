@@ -52,7 +52,7 @@ pub fn spot(schedule: Schedule, scene: Scene, index: Size) -> Spot {
       prove rank < company <= 6
 
       // The gaps shrink as a car fills, so its passengers always fit.
-      prove -32 <= gap * (2 * rank - company + 1) <= 32 by { cases company }
+      prove -32 <= gap * (2 * rank - company + 1) <= 32
       x = shaft_x(car) + gap * (2 * rank - company + 1) / 2
       Spot { x, y: slab(scene.cab(car).floor) - 1 }
     }
