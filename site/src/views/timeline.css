@@ -24,6 +24,7 @@ text { text-anchor: middle; }
   font-size: 11px;
 }
 .floor-numbers div { display: grid; place-items: center; padding-left: 3px; border-top: 1px solid var(--border); }
+.floor-numbers div:last-child { box-shadow: 0 1px var(--border); }
 .floor-numbers.aiming { pointer-events: none; }
 
 .stage-zone { fill: #ffffff09; cursor: crosshair; }
