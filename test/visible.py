@@ -98,10 +98,14 @@ def check(tab, url):
         expect_seen(f"{tower} .car-amber .cab", "classList.remove('open')", "classList.add('open')")
         assert tab.pixels_changed(f"{tower} .guest-eli") == 0, f"Eli shows too soon in {tower}"
 
+    expect_seen("#timeline .floor-numbers")
+
     tab.on("[aria-label='Your theory'] .primary", "click()")
     for lines in (".real", ".theory"):
         for car in (".car-amber", ".car-jade"):
             expect_seen(f"dialog {lines} {car} polyline")
+    for shape in (".mark", ".pointer", ".legend .line", ".legend .band"):
+        expect_seen(f"dialog {shape}")
 
 
 def main():
