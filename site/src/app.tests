@@ -198,14 +198,14 @@ const visits: List<Visit> = [
     waiting: "Stays put",
     meanwhile: ["Stays put"],
     closer: "Back to my theory",
-    focus: "Waiting ?",
+    focus: "Waiting ? 1 of 4 left",
   },
   Visit {
     opener: "Submit theory",
     waiting: "The middle",
     meanwhile: ["Start this case over", "Start over"],
     closer: "Stay here",
-    focus: "Waiting ?",
+    focus: "Waiting ? 4 of 4 left",
   },
 ]
 

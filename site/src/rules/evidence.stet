@@ -33,33 +33,35 @@ fn survivors(real: Policy, suspects: [Policy], schedule: Schedule) -> List<Polic
   left
 }
 
-// How many suspects there were at first, and then after each experiment.
-pub fn suspects_left(real: Policy, suspects: [Policy], experiments: [Schedule]) -> List<Size> {
+// The suspects that there were at first, and then after each experiment.
+pub fn suspects_left(
+  real: Policy,
+  suspects: [Policy],
+  experiments: [Schedule],
+) -> List<List<Policy>> {
   claim result.size == experiments.size + 1
-  claim every done, count in result {
-    count == suspects.count(suspect => fits_all(real, suspect, experiments[..done]))
+  claim every done, left in result {
+    left == suspects.filter(suspect => fits_all(real, suspect, experiments[..done]))
   }
 
   // The notebook never says that an experiment ruled out fewer than none, or that nothing fits.
-  claim every done in 1..result.size { result[done] <= result[done - 1] }
+  claim every done in 1..result.size { result[done].size <= result[done - 1].size }
   claim if suspects.has(real) {
-    every count in result { count >= 1 }
+    every left in result { left.has(real) }
   }
 
-  var left: List<Policy> = suspects, counts: List<Size> = [suspects.size]
+  var rounds: List<List<Policy>> = [suspects]
   for at, schedule in experiments {
-    invariant left == suspects.filter(suspect => fits_all(real, suspect, experiments[..at]))
-    invariant counts.size == at + 1 and every done, count in counts {
-      count == suspects.count(suspect => fits_all(real, suspect, experiments[..done]))
+    invariant rounds.size == at + 1 and every done, left in rounds {
+      left == suspects.filter(suspect => fits_all(real, suspect, experiments[..done]))
     }
 
     proof one_more_experiment(real, suspects, experiments, at)
 
-    left = survivors(real, left, schedule)
-    counts.push(left.size)
+    rounds.push(survivors(real, rounds[at], schedule))
   }
 
-  counts
+  rounds
 }
 
 proof fn one_more_experiment(real: Policy, suspects: [Policy], experiments: [Schedule], at: Int) {

@@ -1,16 +1,20 @@
 import ./cases
 import ./schedule { trip }
 
+fn counts_after(case: cases.Case, experiments: [Schedule]) -> List<Size> {
+  suspects_left(case.real, case.suspects(), experiments).map(left => left.size)
+}
+
 test "the hotel's opening settles where the cars wait, and a call on 4 settles the favorite" {
   hotel = cases.numbered(1)
   experiments = [hotel.opening, Schedule.of([trip(0, 1, 2)]), Schedule.of([trip(0, 4, 1)])]
-  expect suspects_left(hotel.real, hotel.suspects(), experiments) == [8, 2, 2, 1]
+  expect counts_after(hotel, experiments) == [8, 2, 2, 1]
 }
 
 test "every story's opening gives something away, and leaves something for the player to stage" {
   for story in cases.stories {
     if story.opening.size() == 0 { continue }
-    counts = suspects_left(story.real, story.suspects(), [story.opening])
+    counts = counts_after(story, [story.opening])
     expect 1 < counts[1] < counts[0]
   }
 }
@@ -18,7 +22,7 @@ test "every story's opening gives something away, and leaves something for the p
 // These figures came from a separate program, written from the words of the cards and the help.
 fn counts_in(number: cases.CaseNumber) -> List<Size> {
   case = cases.numbered(number)
-  suspects_left(case.real, case.suspects(), [
+  counts_after(case, [
     case.opening,
     Schedule.of([trip(0, 4, 1)]),
     Schedule.of([trip(0, 2, 7), trip(2, 3, 1)]),

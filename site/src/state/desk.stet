@@ -38,6 +38,7 @@ pub live parting = if @theory_replay is some(other) {
 
 pub live experiments = @dossier.experiments
 pub live suspects_left = evidence.suspects_left(@case.real, @case.suspects(), @experiments)
+pub live fitting = @suspects_left[@suspects_left.size - 1]
 
 task start_afresh {
   restart on @case.number

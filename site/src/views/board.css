@@ -16,6 +16,9 @@
 .slot small { display: flex; align-items: center; justify-content: center; gap: 0.25rem; color: var(--muted-foreground); font-size: 0.72rem; }
 .slot small :global(svg) { width: 0.7rem; height: 0.7rem; }
 .slot b { font-size: 0.8rem; }
+.left { justify-self: center; margin-top: 0.15rem; padding: 0 0.35rem; border-radius: 1rem; color: var(--muted-foreground); font-size: 0.7rem; white-space: nowrap; }
+/* It's neither green nor ticked, which would seem to say that the player's card is the right one. */
+.settled .left { background: var(--brass); color: #2b2312; font-weight: 600; }
 .slot.unanswered { border-style: dashed; }
 .slot.given { border-color: var(--border); color: var(--muted-foreground); }
 .slot.given b { font-weight: 400; }

@@ -1,6 +1,7 @@
 // The theory: a tab for each question, and that question's cards to choose from.
 import icons { Icon }
 import widgets/tabs
+import ../rules/hints
 import ../rules/policy { Card, Question, cards_for }
 import ../state/desk
 import ./submit { Submit }
@@ -37,6 +38,7 @@ view Slot(question: Question) {
     class="slot"
     class.given={is_given(question)}
     class.unanswered={card_in_play(question) is none}
+    class.settled={not is_given(question) and hints.is_settled(desk.fitting, question)}
   >
     <small>
       if is_given(question) { <Icon name={icons.lock}/> }
@@ -45,6 +47,11 @@ view Slot(question: Question) {
     <b>
       if card_in_play(question) is some(card) { {face_of(card).title} } else { "?" }
     </b>
+    if not is_given(question) {
+      <span class="left">
+        "{hints.cards_left(desk.fitting, question)} of {cards_for(question).size} left"
+      </span>
+    }
   </span>
 }
 

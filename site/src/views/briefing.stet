@@ -12,8 +12,8 @@ pub view Briefing() {
 }
 
 view Suspects() {
-  live total = desk.suspects_left[0]
-  live left = desk.suspects_left[desk.suspects_left.size - 1]
+  live total = desk.suspects_left[0].size
+  live left = desk.fitting.size
 
   // Each halving of the suspects fills the same length of the bar.
   live progress = 1.0 - F64(@left).ln() / F64(@total).ln()
