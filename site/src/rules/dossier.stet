@@ -1,9 +1,13 @@
 // All that a player has done in one case. This is what's saved.
 import json { Json }
 import ./cases { Case }
+import ./evidence
+import ./hints
 import ./policy { Card, Policy, Question }
 import ./schedule { Schedule }
 import ./verdict { Verdict, judge }
+
+pub type Help = suggestions | crossings
 
 pub data Dossier {
   // The schedule that's on the timeline now.
@@ -14,6 +18,8 @@ pub data Dossier {
   experiments: List<Schedule> = [],
   rejected: List<Policy> = [],
   is_solved: Bool = false,
+  // The kinds of help that were taken before the case was solved.
+  help_taken: List<Help> = [],
 }
 
 pub Dossier is Json
@@ -81,7 +87,8 @@ pub fn Dossier.submit(edit self, real: Policy, theory: Policy) -> Verdict {
   claim if result is :rejected(shown) { @experiments.has(shown.schedule) }
 
   // Nothing is lost, and nothing is added but this theory and the schedule that refutes it.
-  claim @staged == old @staged and @cards == old @cards
+  claim self
+    == Dossier { ..old self, experiments: @experiments, rejected: @rejected, is_solved: @is_solved }
   claim @rejected == old @rejected or @rejected == old @rejected + [theory]
   claim @experiments == old @experiments
     or (result is :rejected(shown) and @experiments == old @experiments + [shown.schedule])
@@ -98,9 +105,45 @@ pub fn Dossier.submit(edit self, real: Policy, theory: Policy) -> Verdict {
   outcome
 }
 
-// Each rejected theory costs a star, but the last one can't be lost.
+// Each rejected theory costs a star, as does each kind of help, but the last one can't be lost.
 pub fn Dossier.stars(self) -> Int {
-  claim (result == 3) == @rejected.is_empty() and 1 <= result <= 3
+  claim (result == 3) == (@rejected.is_empty() and @help_taken.is_empty()) and 1 <= result <= 3
 
-  max(1, 3 - @rejected.size)
+  max(1, 3 - @rejected.size - @help_taken.size)
+}
+
+pub fn Dossier.costs_a_star(self, help: Help) -> Bool {
+  not @is_solved and not @help_taken.has(help) and @stars() > 1
+}
+
+// Each kind of help costs one star, once, and counts as taken, unless the case is solved. The stars
+// fall just when the button said that they would.
+spec fn is_paid(before: Dossier, after: Dossier, help: Help) -> Bool {
+  is_free = before.is_solved or before.help_taken.has(help)
+  after.stars() == (if is_free { before.stars() } else { max(1, before.stars() - 1) })
+    and before.costs_a_star(help) == (after.stars() < before.stars())
+    and every kind: Help {
+      after.help_taken.has(kind)
+        == (before.help_taken.has(kind) or (kind == help and not before.is_solved))
+    }
+}
+
+fn Dossier.pay_for(edit self, help: Help) {
+  if not @is_solved and not @help_taken.has(help) { @help_taken.push(help) }
+}
+
+// The policies that fit the whole notebook.
+pub fn Dossier.fitting(self, case: Case) -> List<Policy> {
+  evidence.suspects_left(case.real, case.suspects(), @experiments)[@experiments.size]
+}
+
+// Pays for a suggestion, unless the question is settled and there's none to give.
+pub fn Dossier.take_suggestion(edit self, case: Case, question: Question) -> Schedule? {
+  claim result == hints.suggestion(old @fitting(case), question)
+  claim self == Dossier { ..old self, help_taken: @help_taken }
+  claim if result is none { self == old self } else { is_paid(old self, self, :suggestions) }
+
+  suggested = try hints.suggestion(@fitting(case), question)
+  @pay_for(:suggestions)
+  suggested
 }

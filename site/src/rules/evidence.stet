@@ -6,12 +6,12 @@ import ./scene { first_difference }
 import ./schedule { Schedule }
 
 // Nobody could tell the suspect from the real policy on this schedule, however long they watched.
-spec fn fits(real: Policy, suspect: Policy, schedule: Schedule) -> Bool {
+pub spec fn fits(real: Policy, suspect: Policy, schedule: Schedule) -> Bool {
   opaque
   every tick: Size { rulebook.look_alike(real, suspect, schedule, tick) }
 }
 
-spec fn fits_all(real: Policy, suspect: Policy, experiments: [Schedule]) -> Bool {
+pub spec fn fits_all(real: Policy, suspect: Policy, experiments: [Schedule]) -> Bool {
   every schedule in experiments { fits(real, suspect, schedule) }
 }
 

@@ -6,7 +6,8 @@ import ../rules/cases { CaseNumber }
 import ../rules/dossier { Dossier }
 import ../rules/evidence
 import ../rules/narration
-import ../rules/policy { Card, Policy }
+import ../rules/policy { Card, Policy, Question }
+import ../rules/schedule { Schedule }
 import ../rules/verdict { Verdict }
 import ./staging
 
@@ -88,6 +89,12 @@ pub fn has_theory(theory: Policy) -> Bool {
 pub fn submit(theory: Policy) -> Verdict {
   real = @case.real
   change(it => it.submit(real, theory))
+}
+
+// Help goes by the newest save too, so that nobody pays for what another tab has made useless.
+pub fn take_suggestion(question: Question) -> Schedule? {
+  open_case = copy @case
+  change(it => it.take_suggestion(open_case, question))
 }
 
 // Changes the open case's dossier, and saves it.

@@ -4,6 +4,7 @@ import widgets/tabs
 import ../rules/hints
 import ../rules/policy { Card, Question, cards_for }
 import ../state/desk
+import ./offers { Offers }
 import ./submit { Submit }
 import ./wording { asking, face_of }
 
@@ -75,6 +76,7 @@ view Hand(question: Question) {
   if is_given(question) {
     <p class="tip">"This building admits to this habit, so it's already in your theory."</p>
   } else {
+    <Offers key={question} question={question}/>
     <details class="tip" key={question}>
       <summary>"How could I test this?"</summary>
       {asking(question).tip}

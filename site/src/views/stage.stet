@@ -46,6 +46,12 @@ pub view Stage() {
   </section>
 }
 
+// On a phone the whole stage doesn't fit. If not even these two do, the towers matter more.
+pub fn bring_into_view() {
+  Window.scroll_into_view("remarks")
+  Window.scroll_into_view("real")
+}
+
 view Blueprint() {
   if desk.theory_replay is some(replay) {
     <Tower title="Your theory" schedule={desk.staged} scene={replay.at(playback.tick)}/>

@@ -10,6 +10,7 @@ import ../state/playback
 import ../state/staging
 import ./legend { Legend }
 import ./sketch { Sketch }
+import ./stage
 import ./stars { Stars }
 import ./wording { asking, face_of }
 
@@ -75,10 +76,7 @@ view Rejected(theory: Policy, shown: Counterexample, on.close, on.watch) {
     if not desk.has_theory(theory) { return }
     staging.stage(shown.schedule)
     playback.play_to_parting()
-
-    // On a phone the whole stage doesn't fit. If not even these two do, the towers matter more.
-    Window.scroll_into_view("remarks")
-    Window.scroll_into_view("real")
+    stage.bring_into_view()
     on.watch()
   }
 

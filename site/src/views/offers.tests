@@ -1,0 +1,150 @@
+import test_tabs { BrowserTab, css, open_tab, wait }
+import ../helpers { choose, hotel_opening, solve_hotel, staged, stars, suspects, tick }
+import ../rules/policy { Question }
+import ./wording { asking }
+
+with test_tabs
+
+// What the hidden questions' tabs say is left, in order.
+fn left(tab: BrowserTab) -> List<Text> { tab.texts(css(".slot .left")) }
+
+const suggest = "Suggest an experiment"
+
+fn open_question(tab: BrowserTab, question: Str) { tab.click(css(".slot small", text: question)) }
+
+fn has_price(tab: BrowserTab, button: Str) -> Bool {
+  tab.has_text(css("button[aria-label='{button}']"), "Costs a star")
+}
+
+fn watch_one(tab: BrowserTab, from: Int, to: Int) {
+  if tab.is_enabled("Clear") { tab.click("Clear") }
+  tab.click("Add a passenger")
+  tab.type("Bea's floor", "{from}")
+  tab.type("Bea's destination", "{to}")
+  tab.click("Skip to the end")
+}
+
+test "each hidden question says how many of its cards are left, for free" {
+  tab = open_tab("/")
+  expect left(tab) == ["2 of 2 left", "4 of 4 left"] and tab.count(css(".given .left")) == 0
+  expect tab.count(css(".settled")) == 0
+  tab.click("Skip to the end")
+  expect left(tab) == ["2 of 2 left", "1 of 4 left"] and stars(tab) == "3 of 3 stars"
+  expect tab.texts(css(".settled small")) == ["Waiting"]
+}
+
+test "what's left follows the notebook, and looks the same whichever card is chosen" {
+  tab = open_tab("/?case=8")
+  watch_one(tab, 2, 1)
+  watch_one(tab, 5, 2)
+  choose(tab, "Tied cars", each("Amber first", "Jade first"))
+  expect suspects(tab) == "192 of 1,536 policies fit what you've seen"
+  expect left(tab) == [
+    "2 of 4 left", "1 of 2 left", "2 of 2 left", "4 of 4 left", "2 of 2 left", "3 of 3 left",
+    "2 of 4 left",
+  ]
+  expect tab.texts(css(".settled small")) == ["Tied cars"]
+}
+
+test "a suggestion costs a star once, waits to be run, and can be undone" {
+  tab = open_tab("/")
+  tab.click("Skip to the end")
+  expect has_price(tab, suggest)
+  tab.click(suggest)
+  wait(5s)
+  expect staged(tab) == ["Bea 0: 4 to 3"] and tick(tab) == "Tick 0" and stars(tab) == "2 of 3 stars"
+  expect tab.count(css(".yield")) == 1 and suspects(tab) == "2 of 8 policies fit what you've seen"
+  expect tab.is_visible("Staged 1 passenger. Watch the replay to the end.")
+
+  tab.click("Undo")
+  expect staged(tab) == hotel_opening and stars(tab) == "2 of 3 stars"
+  expect not has_price(tab, suggest)
+  tab.click(suggest)
+  expect staged(tab) == ["Bea 0: 4 to 3"] and stars(tab) == "2 of 3 stars"
+
+  tab.click("Skip to the end")
+  expect suspects(tab) == "1 of 8 policies fits what you've seen" and left(tab)[0] == "1 of 2 left"
+}
+
+test "a second press rewinds the replay, and one Undo is still enough" {
+  tab = open_tab("/")
+  for step in [suggest, "Run"] { tab.click(step) }
+  wait(1100ms)
+  tab.click(suggest)
+  wait(5s)
+  expect tick(tab) == "Tick 0"
+  tab.click("Undo")
+  expect staged(tab) == hotel_opening
+}
+
+test "a settled question has no suggestion and no price, and says why" {
+  tab = open_tab("/")
+  open_question(tab, "Waiting")
+  expect tab.is_enabled(suggest)
+  tab.click("Skip to the end")
+  expect tab.is_disabled(suggest) and not has_price(tab, suggest)
+  expect tab.is_visible("This question is settled: only one card is left.")
+  tab.press_in(suggest, "enter")
+  expect staged(tab) == hotel_opening and stars(tab) == "3 of 3 stars"
+}
+
+fn seven_suggestions(tab: BrowserTab) -> List<List<Text>> {
+  Question.all.map(question => {
+    open_question(tab, asking(question).label)
+    tab.click(suggest)
+    staged(tab)
+  })
+}
+
+test "buildings that have looked alike get the same suggestions, whatever the cards" {
+  set_time_limit(120s)
+  (ministry, tower) = (open_tab("/?case=8"), open_tab("/?case=1009"))
+  first = seven_suggestions(ministry)
+  expect seven_suggestions(tower) == first and seven_suggestions(open_tab("/?case=1000")) == first
+  expect Set.of(first).size == 7
+
+  for tab in [ministry, tower] {
+    watch_one(tab, 2, 1)
+    expect suspects(tab) == "864 of 1,536 policies fit what you've seen"
+  }
+
+  choose(ministry, "Which car", "Own turf")
+  choose(tower, "Tied stops", "Higher floor")
+  expect seven_suggestions(tower) == seven_suggestions(ministry)
+}
+
+test "two tabs pay once for their suggestions" {
+  (tab, other) = (open_tab("/?case=8"), open_tab("/?case=8"))
+  open_question(tab, "Direction")
+  open_question(other, "Next stop")
+  tab.click(suggest)
+  wait(each(0ms, 1s))
+  other.click(suggest)
+  wait(1s)
+  for it in [tab, other] {
+    expect stars(it) == "2 of 3 stars" and not has_price(it, suggest)
+  }
+}
+
+test "by keyboard, the button keeps the focus until the question is settled, and after" {
+  tab = open_tab("/")
+  tab.press_in(suggest, each("enter", "space"))
+  expect tab.is_focused(suggest)
+  tab.press("e")
+  wait(1s)
+  expect tab.is_disabled(suggest) and tab.is_focused(suggest)
+}
+
+test "a suggestion brings the towers and Run into view, even on a phone" {
+  set_time_limit(120s)
+  (width, height) = each((390, 760), (1280, 560))
+  tab = open_tab("/?case=8")
+  tab.resize(width, height)
+  tab.click(suggest)
+  wait(1s)
+  parts = tab.bounding_boxes(css(".tower, .run"))
+  expect parts.size == 3 and tab.is_focused(suggest) and not tab.overflows_horizontally(css("html"))
+  for shown in parts {
+    expect shown.y >= 0.0 and shown.y + shown.height <= F64(height)
+  }
+}
