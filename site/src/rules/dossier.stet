@@ -20,6 +20,8 @@ pub data Dossier {
   is_solved: Bool = false,
   // The kinds of help that were taken before the case was solved.
   help_taken: List<Help> = [],
+  // The questions whose cards are crossed out as the notebook rules them out.
+  crossed_out: List<Question> = [],
 }
 
 pub Dossier is Json
@@ -146,4 +148,18 @@ pub fn Dossier.take_suggestion(edit self, case: Case, question: Question) -> Sch
   suggested = try hints.suggestion(@fitting(case), question)
   @pay_for(:suggestions)
   suggested
+}
+
+// Pays to have a question's cards crossed out from now on, unless all of them are left.
+pub fn Dossier.cross_out(edit self, case: Case, question: Question) {
+  spec is_offered = hints.has_ruled_out_a_card(old @fitting(case), question)
+  claim self == Dossier { ..old self, help_taken: @help_taken, crossed_out: @crossed_out }
+  claim if is_offered { is_paid(old self, self, :crossings) } else { self == old self }
+  claim every other: Question {
+    @crossed_out.has(other) == (old @crossed_out.has(other) or (other == question and is_offered))
+  }
+
+  if not hints.has_ruled_out_a_card(@fitting(case), question) { return }
+  @pay_for(:crossings)
+  if not @crossed_out.has(question) { @crossed_out.push(question) }
 }

@@ -25,6 +25,25 @@ pub fn is_settled(fitting: [Policy], question: Question) -> Bool {
   cards_left(fitting, question) <= 1
 }
 
+// How many experiments it first took to leave no policy with this card. `suspects_left` has the
+// policies that fitted at first, and then after each experiment.
+pub fn ruled_out_after(suspects_left: [List<Policy>], card: Card) -> Size? {
+  claim match result {
+    some(done) => done < suspects_left.size
+      and not is_left(suspects_left[done], card)
+      and every fitting in suspects_left[..done] { is_left(fitting, card) }
+    none => every fitting in suspects_left { is_left(fitting, card) }
+  }
+
+  suspects_left.find_where(fitting => not is_left(fitting, card))
+}
+
+pub fn has_ruled_out_a_card(fitting: [Policy], question: Question) -> Bool {
+  claim result == any card: Card { card.question() == question and not is_left(fitting, card) }
+
+  cards_left(fitting, question) < cards_for(question).size
+}
+
 // The experiment of the question's kit that's likely to leave the fewest cards, out of those that
 // are sure to rule a policy out.
 pub fn suggestion(fitting: [Policy], question: Question) -> Schedule? {

@@ -5,6 +5,7 @@ import ../rules/building
 import ../rules/cases { CaseNumber }
 import ../rules/dossier { Dossier }
 import ../rules/evidence
+import ../rules/hints
 import ../rules/narration
 import ../rules/policy { Card, Policy, Question }
 import ../rules/schedule { Schedule }
@@ -95,6 +96,17 @@ pub fn submit(theory: Policy) -> Verdict {
 pub fn take_suggestion(question: Question) -> Schedule? {
   open_case = copy @case
   change(it => it.take_suggestion(open_case, question))
+}
+
+pub fn cross_out(question: Question) {
+  open_case = copy @case
+  change(it => it.cross_out(open_case, question))
+}
+
+// The experiment that ruled a card out, if the player has asked to be told.
+pub fn crossing(card: Card) -> Size? {
+  if not @dossier.crossed_out.has(card.question()) { return none }
+  hints.ruled_out_after(@suspects_left, card)
 }
 
 // Changes the open case's dossier, and saves it.

@@ -48,6 +48,10 @@ h3 { margin: 0; font: italic 400 1.08rem var(--font-heading); letter-spacing: 0;
 .habit:enabled:hover { border-color: var(--brass); translate: 0 -2px; }
 .habit[aria-pressed="true"] { background: #f3e6c6; color: #2b2312; opacity: 1; box-shadow: inset 0 0 0 3px #f3e6c6, inset 0 0 0 4px #b08a3e; }
 .habit[aria-pressed="true"] b { color: #2b2312; }
+.crossed { border-style: dashed; background: transparent; color: var(--muted-foreground); }
+.crossed b { color: inherit; text-decoration: line-through 2px; }
+.crossed small { color: var(--mismatch); font-size: 0.76rem; font-weight: 600; }
+.crossed[aria-pressed="true"] small { color: #a3261d; }
 
 .tip { margin: 0; padding: 0; border: 0; color: var(--muted-foreground); font-size: 0.82rem; }
 summary { width: fit-content; min-height: 0; margin: 0; padding: 0; font-weight: 400; }

@@ -60,17 +60,7 @@ view Hand(question: Question) {
   <h3>{asking(question).question}</h3>
   <div class="cards">
     for card in cards_for(question) key face_of(card).title {
-      <button
-        class="plain habit"
-        aria-label={face_of(card).title}
-        aria-description={face_of(card).text}
-        aria-pressed={card_in_play(question) == card}
-        disabled={is_given(question)}
-        on.click={desk.choose(card)}
-      >
-        <b><Icon name={face_of(card).icon}/>{face_of(card).title}</b>
-        <span>{face_of(card).text}</span>
-      </button>
+      <Habit card={card}/>
     }
   </div>
   if is_given(question) {
@@ -82,4 +72,23 @@ view Hand(question: Question) {
       {asking(question).tip}
     </details>
   }
+}
+
+view Habit(card: Card) {
+  live face = face_of(card)
+  live crossing = desk.crossing(card).map(number => "Ruled out after experiment {number}")
+
+  <button
+    class="plain habit"
+    class.crossed={@crossing is not none}
+    aria-label={@face.title}
+    aria-description={if @crossing is some(words) { "{words}. {@face.text}" } else { @face.text }}
+    aria-pressed={card_in_play(card.question()) == card}
+    disabled={is_given(card.question())}
+    on.click={desk.choose(card)}
+  >
+    <b><Icon name={@face.icon}/>{@face.title}</b>
+    <span>{@face.text}</span>
+    if @crossing is some(words) { <small>{words}</small> }
+  </button>
 }

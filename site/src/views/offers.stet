@@ -2,14 +2,14 @@
 import icons { Icon }
 import ../rules/dossier { Help }
 import ../rules/hints
-import ../rules/policy { Question }
+import ../rules/policy { Question, cards_for }
 import ../rules/schedule { Schedule }
 import ../state/desk
 import ../state/staging
 import ./stage
 
 pub view Offers(question: Question) {
-  <div class="offers"><Suggest question={question}/></div>
+  <div class="offers"><Suggest question={question}/><CrossOut question={question}/></div>
 }
 
 view Suggest(question: Question) {
@@ -36,6 +36,27 @@ view Suggest(question: Question) {
       "Staged {desk.staged.size().with_noun("passenger", "passengers")}. Watch the replay to the end."
     } else {
       "Stages a test of this question, in place of your passengers."
+    }
+  </Offer>
+}
+
+view CrossOut(question: Question) {
+  live crossed = cards_for(question).count(card => desk.crossing(card) is not none)
+  live are_all_left = not hints.has_ruled_out_a_card(desk.fitting, question)
+
+  <Offer
+    help={:crossings}
+    label="Cross out cards"
+    icon={icons.strikethrough}
+    is_disabled={@are_all_left}
+    on.take={desk.cross_out(question)}
+  >
+    if @are_all_left {
+      "All of these cards are left, so there's none to cross out."
+    } else if @crossed > 0 {
+      "{@crossed.with_noun("card is", "cards are")} crossed out. The crossings follow your notebook."
+    } else {
+      "Shows which of these cards your notebook has ruled out."
     }
   </Offer>
 }

@@ -1,6 +1,9 @@
+import json
 import test_tabs { BrowserTab, css, open_tab, wait }
 import ../helpers { choose, hotel_opening, solve_hotel, staged, stars, suspects, tick }
+import ../rules/dossier { Dossier }
 import ../rules/policy { Question }
+import ../rules/schedule { Schedule, trip }
 import ./wording { asking }
 
 with test_tabs
@@ -9,11 +12,21 @@ with test_tabs
 fn left(tab: BrowserTab) -> List<Text> { tab.texts(css(".slot .left")) }
 
 const suggest = "Suggest an experiment"
+const cross_out = "Cross out cards"
 
 fn open_question(tab: BrowserTab, question: Str) { tab.click(css(".slot small", text: question)) }
 
 fn has_price(tab: BrowserTab, button: Str) -> Bool {
   tab.has_text(css("button[aria-label='{button}']"), "Costs a star")
+}
+
+// Opens a question, and gives each of its crossed-out cards with what it says.
+fn crossings(tab: BrowserTab, question: Str) -> List<Text> {
+  open_question(tab, question)
+  reasons = tab.texts(css(".habit small"))
+  titles = tab.texts(css(".crossed b"))
+  expect titles.size == reasons.size
+  List.filled_by(titles.size, i => "{titles[i]}: {reasons[i]}")
 }
 
 fn watch_one(tab: BrowserTab, from: Int, to: Int) {
@@ -147,4 +160,103 @@ test "a suggestion brings the towers and Run into view, even on a phone" {
   for shown in parts {
     expect shown.y >= 0.0 and shown.y + shown.height <= F64(height)
   }
+}
+
+test "only hidden questions offer help, and nothing is crossed out until that's asked for" {
+  tab = open_tab("/")
+  for question in ["Which car", "Direction", "Next stop", "Tied stops", "On the way"] {
+    open_question(tab, question)
+    expect not tab.is_visible(suggest) and not tab.is_visible(cross_out)
+  }
+
+  for question in ["Tied cars", "Waiting"] {
+    open_question(tab, question)
+    expect tab.is_visible(suggest) and tab.is_disabled(cross_out) and not has_price(tab, cross_out)
+    expect tab.is_visible("All of these cards are left, so there's none to cross out.")
+    tab.press_in(cross_out, "enter")
+  }
+
+  tab.click("Skip to the end")
+  expect crossings(tab, "Waiting") == [] and stars(tab) == "3 of 3 stars"
+  expect tab.is_enabled(cross_out) and has_price(tab, cross_out)
+}
+
+test "crossings follow the notebook for the questions that were asked, and cost one star" {
+  tab = open_tab("/?case=8")
+  watch_one(tab, 2, 1)
+  expect suspects(tab) == "864 of 1,536 policies fit what you've seen"
+  expect left(tab).last() == "3 of 4 left"
+  open_question(tab, "Waiting")
+  tab.click(cross_out)
+  expect crossings(tab, "Waiting") == ["The middle: Ruled out after experiment 1"]
+  expect stars(tab) == "2 of 3 stars"
+
+  watch_one(tab, 5, 2)
+  waiting = crossings(tab, "Waiting")
+  expect waiting
+    == ["Stays put: Ruled out after experiment 2", "The middle: Ruled out after experiment 1"]
+  expect crossings(tab, "Tied cars") == [] and crossings(tab, "Which car") == []
+  expect not has_price(tab, cross_out) and has_price(tab, suggest)
+  tab.click(cross_out)
+  for _ in 0..2 {
+    expect crossings(tab, "Which car")
+      == ["Closest car: Ruled out after experiment 2", "Own turf: Ruled out after experiment 2"]
+    expect crossings(tab, "Waiting") == waiting and crossings(tab, "Tied cars") == []
+    expect left(tab)[..2] == ["2 of 4 left", "1 of 2 left"] and stars(tab) == "2 of 3 stars"
+    tab.reload()
+  }
+}
+
+test "a crossed-out card tells a screen reader why, and can still be chosen and submitted" {
+  tab = open_tab("/")
+  for step in ["Skip to the end", "Jade first"] { tab.click(step) }
+  open_question(tab, "Waiting")
+  tab.press_in(cross_out, "enter")
+  expect tab.is_focused(cross_out)
+  expect tab.texts(css(".offer [role=status]"))[1]
+    == "3 cards are crossed out. The crossings follow your notebook."
+  expect tab.attribute("The lobby", "aria-description")
+    == "Ruled out after experiment 1. It goes home to floor 1."
+
+  for step in ["The lobby", "Submit theory"] { tab.click(step) }
+  expect tab.is_visible("Watch it happen") and stars(tab) == "1 of 3 stars"
+}
+
+test "suggestions settle Tied stops, and starting over erases all help" {
+  tab = open_tab("/?case=8")
+  open_question(tab, "Tied stops")
+  for _ in 0..5 {
+    if tab.is_disabled(suggest) { break }
+    for step in [suggest, "Skip to the end"] { tab.click(step) }
+    expect tab.texts(css(".yield"))[0].starts_with("Ruled out")
+  }
+
+  expect left(tab)[4] == "1 of 2 left" and stars(tab) == "2 of 3 stars"
+  tab.click(cross_out)
+  expect tab.texts(css(".crossed b")) == ["Higher floor"] and stars(tab) == "1 of 3 stars"
+
+  for step in ["Start this case over", "Start over"] { tab.click(step) }
+  expect stars(tab) == "3 of 3 stars" and left(tab)[4] == "2 of 2 left" and has_price(tab, suggest)
+  watch_one(tab, 2, 1)
+  expect Question.all.all(question => crossings(tab, asking(question).label) == [])
+}
+
+test "a press goes by the newest save, which this tab may not have heard of" {
+  opening = Schedule.of([trip(0, 1, 5), trip(2, 7, 2), trip(5, 3, 7)])
+  watched = Dossier { staged: opening, experiments: [opening] }
+  paid = Dossier { ..watched, help_taken: [:crossings], crossed_out: [:parking] }
+  (button, ours, theirs) = each(
+    (suggest, Dossier { staged: opening }, watched),
+    (cross_out, watched, Dossier { staged: opening }),
+    (cross_out, watched, paid),
+  )
+
+  tab = open_tab("/")
+  tab.store(:local, "dossiers", json.encode(Map.of([1], it => (it, ours))))
+  open_question(tab, "Waiting")
+  newest = json.encode(Map.of([1], it => (it, theirs)))
+  tab.store(:local, "dossiers", newest, is_heard: false)
+  expect has_price(tab, button)
+  tab.click(button)
+  expect tab.stored(:local, "dossiers") == newest and not has_price(tab, button)
 }
