@@ -17,6 +17,21 @@ pub view Help(on.close) {
   <dialog.Dialog class="help" aria-label="How to play" on.close={on.close()}>
     <h2 tabindex="-1" autofocus>"How to play"</h2>
     <Steps/>
+    <h3>"If you're stuck"</h3>
+    <ul>
+      <li>
+        "A card is left if some policy that fits what you've seen has it. Each hidden question says how many of its cards are left, for free, and is settled once there's only one."
+      </li>
+      <li>
+        "“Suggest an experiment” stages a few passengers in place of yours, and Undo brings yours back. Watch it to the end, and it always rules a policy out. Five at most settle the question."
+      </li>
+      <li>
+        "“Cross out cards” marks that question's cards that aren't left, and keeps doing so as your notebook grows. You can still choose one, to watch it fail."
+      </li>
+      <li>
+        "Suggestions cost one star in a building, however many you take, and crossing out costs another. You can't lose the last star, and help is free once the case is solved."
+      </li>
+    </ul>
     <h3>"True in every building"</h3>
     <ul>
       <li>

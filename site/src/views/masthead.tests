@@ -92,6 +92,7 @@ fn work_shown(tab: BrowserTab) -> List<(Text, List<Text>)> {
     ("passengers", staged(tab)),
     ("notebook", tab.texts(css(".yield"))),
     ("theory", tab.texts(css(".slot b"))),
+    ("help", tab.texts(css(".crossed b, .price"))),
     ("stars", [stars(tab)]),
   ]
 }
@@ -100,6 +101,7 @@ test "starting over erases just what its question names" {
   tab = open_tab("/?case=1234")
   tab.store(:local, "dossiers", saved_tower)
   tab.reload()
+  tab.click("Cross out cards")
   before = work_shown(tab)
   tab.click("Start this case over")
   question = tab.texts(css("dialog")).join("")
@@ -142,6 +144,7 @@ test "a notebook that was saved earlier still describes its tower, and its theor
 
   tab.click("Submit theory")
   expect tab.texts(css(".tally")) == ["Tower 1234, solved with 1 rejected theory."]
+  expect stars(tab) == "2 of 3 stars" and not tab.has_text(css("dialog"), "Help taken")
   expect tab.texts(css(".uncovered dd")) == [
     "Take turns", "Jade first", "Finishes its run", "Nearest stop", "Higher floor",
     "Stops for anyone", "The middle",

@@ -36,7 +36,7 @@ action start_over() {
   skip if running
 
   number = desk.case.number
-  detail = "This erases its notebook, your passengers, your theory and its stars."
+  detail = "This erases its notebook, your passengers, your theory, any help and its stars."
   is_sure = await dialog.confirm(
     "Start this case over?",
     detail: detail,

@@ -29,6 +29,12 @@ fn crossings(tab: BrowserTab, question: Str) -> List<Text> {
   List.filled_by(titles.size, i => "{titles[i]}: {reasons[i]}")
 }
 
+// The stars in "Declassified", and what it says of help.
+fn declassified(tab: BrowserTab) -> (Text, List<Text>) {
+  score = tab.attribute(css("dialog .stars"), "aria-label") else panic("the stars have no label")
+  (score, tab.texts(css("dialog .aid")))
+}
+
 fn watch_one(tab: BrowserTab, from: Int, to: Int) {
   if tab.is_enabled("Clear") { tab.click("Clear") }
   tab.click("Add a passenger")
@@ -77,6 +83,8 @@ test "a suggestion costs a star once, waits to be run, and can be undone" {
 
   tab.click("Skip to the end")
   expect suspects(tab) == "1 of 8 policies fits what you've seen" and left(tab)[0] == "1 of 2 left"
+  solve_hotel(tab)
+  expect declassified(tab) == ("2 of 3 stars", ["Help taken: suggestions."])
 }
 
 test "a second press rewinds the replay, and one Undo is still enough" {
@@ -259,4 +267,59 @@ test "a press goes by the newest save, which this tab may not have heard of" {
   expect has_price(tab, button)
   tab.click(button)
   expect tab.stored(:local, "dossiers") == newest and not has_price(tab, button)
+}
+
+test "help adds to the cost of a rejection, and on the last star it's free but still named" {
+  tab = open_tab("/")
+  tab.click("Jade first")
+  choose(tab, "Waiting", "Stays put")
+  for step in ["Submit theory", "Back to my theory"] { tab.click(step) }
+  expect stars(tab) == "2 of 3 stars" and has_price(tab, cross_out)
+  tab.click(cross_out)
+  expect crossings(tab, "Waiting")
+    == ["Stays put", "The lobby", "Opposite ends"].map(it => "{it}: Ruled out after experiment 1")
+  expect tab.texts(css(".habit[aria-pressed=true] b")) == ["Stays put"]
+  expect stars(tab) == "1 of 3 stars"
+
+  open_question(tab, "Tied cars")
+  expect tab.is_enabled(suggest) and not has_price(tab, suggest)
+  tab.click(suggest)
+  choose(tab, "Waiting", "The middle")
+  tab.click("Submit theory")
+  expect declassified(tab) == ("1 of 3 stars", ["Help taken: suggestions and crossed-out cards."])
+}
+
+test "crossing out alone is named, and a suggestion after solving isn't added to it" {
+  tab = open_tab("/")
+  tab.click("Skip to the end")
+  open_question(tab, "Waiting")
+  tab.click(cross_out)
+  solve_hotel(tab)
+  tab.click("Stay here")
+  open_question(tab, "Tied cars")
+  for step in [suggest, "Read the policy"] { tab.click(step) }
+  expect declassified(tab) == ("2 of 3 stars", ["Help taken: crossed-out cards."])
+}
+
+test "help is free once the case is solved, and doesn't count as taken" {
+  tab = open_tab("/")
+  solve_hotel(tab)
+  tab.click("Stay here")
+  expect tab.is_enabled(suggest) and not has_price(tab, suggest)
+  for step in [suggest, "Skip to the end"] { tab.click(step) }
+  expect tab.is_enabled(cross_out) and not has_price(tab, cross_out)
+  tab.click(cross_out)
+  tab.reload()
+  expect crossings(tab, "Waiting").size == 3
+  expect tab.is_visible("The Marlowe Hotel, solved with 3 of 3 stars")
+  tab.click("Read the policy")
+  expect declassified(tab) == ("3 of 3 stars", [])
+}
+
+test "How to play explains each kind of help" {
+  tab = open_tab("/")
+  tab.click("How to play")
+  for words in ["cards are left", suggest, cross_out, "one star"] {
+    expect tab.has_text(css("dialog"), words)
+  }
 }

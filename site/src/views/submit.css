@@ -19,7 +19,7 @@
 .reply .key { flex-wrap: wrap; justify-content: center; gap: 0 0.9rem; margin: 0.3rem 0 0.7rem; font-size: 0.78rem; }
 .reply .alert { margin-top: 0.7rem; }
 
-.score, .tally { text-align: center; }
+.score, .tally, .aid { text-align: center; }
 .score { font-size: 2rem; line-height: 1; }
 
 .reply dl { margin-top: 0.9rem; display: grid; grid-template-columns: 1fr; gap: 0; }

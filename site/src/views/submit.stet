@@ -12,7 +12,7 @@ import ./legend { Legend }
 import ./sketch { Sketch }
 import ./stage
 import ./stars { Stars }
-import ./wording { asking, face_of }
+import ./wording { asking, face_of, help_named }
 
 type Reply = solved | rejected(Policy, Counterexample)
 
@@ -124,6 +124,7 @@ view Solved(on.close) {
     <p class="tally">
       "{desk.case.name}, solved with {desk.dossier.rejected.size.with_noun("rejected theory", "rejected theories")}."
     </p>
+    if help_named(desk.dossier.help_taken) is some(kinds) { <p class="aid">"Help taken: {kinds}."</p> }
     <dl>
       for question in Question.all {
         face = face_of(desk.case.real.card(question))

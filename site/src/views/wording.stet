@@ -1,5 +1,6 @@
 // What the questions and the cards say. rules/rulebook.stet holds the controller to these words.
 import icons
+import ../rules/dossier { Help }
 import ../rules/policy { Card, Question }
 
 pub data Asking { label: Str, question: Str, tip: Str }
@@ -68,4 +69,13 @@ pub table face_of(card: Card) -> Face {
   :parking(:lobby)         => face(icons.concierge_bell, "The lobby", "It goes home to floor 1.")
   :parking(:middle)        => face(icons.fold_vertical, "The middle", "It goes home to floor 4.")
   :parking(:ends)          => face(icons.unfold_vertical, "Opposite ends", "Amber goes home to floor 1, and Jade to floor 7.")
+}
+
+pub fn help_named(taken: [Help]) -> Str? {
+  match (taken.has(:suggestions), taken.has(:crossings)) {
+    (true, true) => "suggestions and crossed-out cards"
+    (true, false) => "suggestions"
+    (false, true) => "crossed-out cards"
+    (false, false) => none
+  }
 }
