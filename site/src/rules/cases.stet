@@ -146,5 +146,25 @@ pub fn Case.suspects(self) -> List<Policy> {
     copies(result, policy) == if @real.agrees_with(policy, @hidden) { 1 } else { 0 }
   }
 
-  @real.variations(@hidden)
+  @admitted().variations(@hidden)
+}
+
+// The given habits, with the plainest in place of those that are hidden. Starting from this, not
+// even the order of the suspects can give anything away.
+fn Case.admitted(self) -> Policy {
+  claim every question: Question {
+    result.card(question)
+      == if @hidden.has(question) { Policy {}.card(question) } else { @real.card(question) }
+  }
+
+  var policy = @real
+  for question in @hidden { policy = policy.playing(Policy {}.card(question)) }
+  policy
+}
+
+pub proof fn same_suspects(one: Case, other: Case) {
+  require one.hidden == other.hidden and one.real.agrees_with(other.real, one.hidden)
+  claim one.suspects() == other.suspects()
+
+  prove one.admitted() == other.admitted()
 }

@@ -10,9 +10,9 @@ const probes_tell_all_apart: Bool = tell_all_apart(probes)
 // follows from the line above and the claim of `tell_all_apart`.
 pub proof fn probes_are_decisive() { claim probes_tell_all_apart }
 
-type Footprint = List<List<Scene>>
+pub type Footprint = List<List<Scene>>
 
-spec fn are_told_apart(one: Policy, other: Policy, schedules: [ShortSchedule]) -> Bool {
+pub spec fn are_told_apart(one: Policy, other: Policy, schedules: [ShortSchedule]) -> Bool {
   any schedule in schedules {
     any tick in 0..=last_short_tick { not rulebook.look_alike(one, other, schedule, tick) }
   }
@@ -57,7 +57,7 @@ fn tell_all_apart(schedules: [ShortSchedule]) -> Bool {
   true
 }
 
-spec fn is_footprint(seen: Footprint, policy: Policy, schedules: [ShortSchedule]) -> Bool {
+pub spec fn is_footprint(seen: Footprint, policy: Policy, schedules: [ShortSchedule]) -> Bool {
   seen.size == schedules.size and every i, schedule in schedules {
     seen[i].size == last_short_tick + 1 and every tick, scene in seen[i] {
       rulebook.shows(scene, rulebook.world_at(policy, schedule.passengers, tick))
@@ -66,7 +66,7 @@ spec fn is_footprint(seen: Footprint, policy: Policy, schedules: [ShortSchedule]
 }
 
 // All that the judge can see of a policy.
-fn footprint(policy: Policy, schedules: [ShortSchedule]) -> Footprint {
+pub fn footprint(policy: Policy, schedules: [ShortSchedule]) -> Footprint {
   claim is_footprint(result, policy, schedules)
 
   var seen = Footprint()
@@ -78,7 +78,7 @@ fn footprint(policy: Policy, schedules: [ShortSchedule]) -> Footprint {
   seen
 }
 
-proof fn footprints_differ(
+pub proof fn footprints_differ(
   one: Policy,
   of_one: Footprint,
   other: Policy,

@@ -7,6 +7,8 @@ import ./policy { Card, Policy, Question }
 import ./schedule { Schedule }
 import ./verdict { Verdict, judge }
 
+part promises
+
 pub type Help = suggestions | crossings
 
 pub data Dossier {
@@ -134,10 +136,12 @@ fn Dossier.pay_for(edit self, help: Help) {
   if not @is_solved and not @help_taken.has(help) { @help_taken.push(help) }
 }
 
-// The policies that fit the whole notebook.
-pub fn Dossier.fitting(self, case: Case) -> List<Policy> {
-  evidence.suspects_left(case.real, case.suspects(), @experiments)[@experiments.size]
+fn Dossier.suspects_left(self, case: Case) -> List<List<Policy>> {
+  evidence.suspects_left(case.real, case.suspects(), @experiments)
 }
+
+// The policies that fit the whole notebook.
+fn Dossier.fitting(self, case: Case) -> List<Policy> { @suspects_left(case)[@experiments.size] }
 
 // Pays for a suggestion, unless the question is settled and there's none to give.
 pub fn Dossier.take_suggestion(edit self, case: Case, question: Question) -> Schedule? {

@@ -15,8 +15,18 @@ pub spec fn fits_all(real: Policy, suspect: Policy, experiments: [Schedule]) -> 
   every schedule in experiments { fits(real, suspect, schedule) }
 }
 
+// Two policies that look alike on a schedule are told from just the same others by it.
+pub proof fn lookalikes_agree(one: Policy, other: Policy, schedule: Schedule) {
+  claim fits(one, one, schedule)
+  claim if fits(one, other, schedule) {
+    every suspect: Policy {
+      fits(one, suspect, schedule) == fits(other, suspect, schedule)
+    }
+  }
+}
+
 // The suspects that look just like the real policy on a schedule.
-fn survivors(real: Policy, suspects: [Policy], schedule: Schedule) -> List<Policy> {
+pub fn survivors(real: Policy, suspects: [Policy], schedule: Schedule) -> List<Policy> {
   claim result == suspects.filter(suspect => fits(real, suspect, schedule))
 
   // No experiment rules out the truth.
@@ -64,7 +74,12 @@ pub fn suspects_left(
   rounds
 }
 
-proof fn one_more_experiment(real: Policy, suspects: [Policy], experiments: [Schedule], at: Int) {
+pub proof fn one_more_experiment(
+  real: Policy,
+  suspects: [Policy],
+  experiments: [Schedule],
+  at: Int,
+) {
   require 0 <= at < experiments.size
 
   spec before = suspects.filter(suspect => fits_all(real, suspect, experiments[..at]))
@@ -73,5 +88,34 @@ proof fn one_more_experiment(real: Policy, suspects: [Policy], experiments: [Sch
 
   if suspects.last() is some(last) {
     one_more_experiment(real, suspects[..suspects.size - 1], experiments, at)
+  }
+}
+
+pub proof fn same_suspects_left(
+  one: Policy,
+  other: Policy,
+  suspects: [Policy],
+  experiments: [Schedule],
+) {
+  require fits_all(one, other, experiments)
+  claim suspects_left(one, suspects, experiments) == suspects_left(other, suspects, experiments)
+
+  prove every schedule in experiments {
+    every suspect: Policy {
+      fits(one, suspect, schedule) == fits(other, suspect, schedule)
+    }
+  } by {
+    lookalikes_agree(one, other, schedule)
+  }
+
+  prove every done in 0..=experiments.size {
+    suspects_left(one, suspects, experiments)[done]
+      == suspects_left(other, suspects, experiments)[done]
+  } by {
+    filter_same(
+      suspects,
+      it => fits_all(one, it, experiments[..done]),
+      it => fits_all(other, it, experiments[..done]),
+    )
   }
 }

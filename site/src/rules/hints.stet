@@ -1,10 +1,11 @@
 // Help for a stuck player. It's given the policies that fit, and never told which one is real.
 import ./building { replay }
 import ./evidence { fits }
-import ./kits { kit_for }
+import ./kits { kit_for, settles }
 import ./policy { Card, Policy, Question, cards_for }
-import ./scene { Replay, first_difference }
+import ./scene { Replay }
 import ./schedule { Schedule }
+import ./verdict { ShortSchedule }
 
 pub fn is_left(fitting: [Policy], card: Card) -> Bool {
   fitting.any(policy => policy.card(card.question()) == card)
@@ -47,13 +48,21 @@ pub fn has_ruled_out_a_card(fitting: [Policy], question: Question) -> Bool {
 // The experiment of the question's kit that's likely to leave the fewest cards, out of those that
 // are sure to rule a policy out.
 pub fn suggestion(fitting: [Policy], question: Question) -> Schedule? {
-  claim (result is none) == is_settled(fitting, question)
   claim if result is some(schedule) {
-    kit_for(question).schedules.has(schedule) and divides(fitting, schedule)
+    not is_settled(fitting, question)
+      and kit_for(question).has(schedule)
+      and divides(fitting, schedule)
   }
 
+  // An open question always gets one. `kits_are_short_and_enough` shows that the condition holds.
+  claim if settles(question, kit_for(question)) and result is none { is_settled(fitting, question) }
+
   if is_settled(fitting, question) { return none }
-  kit_for(question).schedules
+  proof if settles(question, kit_for(question)) {
+    one_divides(fitting, question, kit_for(question))
+  }
+
+  kit_for(question)
     .filter(schedule => is_telling(fitting, schedule))
     .min_by(schedule => doubt_after(fitting, question, schedule))
 }
@@ -69,8 +78,20 @@ fn is_telling(fitting: [Policy], schedule: Schedule) -> Bool {
   proved require fitting.size > 0
   claim result == divides(fitting, schedule)
 
-  seen = replay(fitting[0], schedule)
-  fitting.any(other => first_difference(seen, replay(other, schedule)) is not none)
+  prove every other in fitting {
+    if fits(fitting[0], other, schedule) {
+      every suspect: Policy {
+        fits(fitting[0], suspect, schedule) == fits(other, suspect, schedule)
+      }
+    } else {
+      not fits(other, fitting[0], schedule)
+    }
+  } by {
+    evidence.lookalikes_agree(fitting[0], other, schedule)
+    evidence.lookalikes_agree(other, fitting[0], schedule)
+  }
+
+  evidence.survivors(fitting[0], fitting, schedule).size < fitting.size
 }
 
 // How many cards would be left after a schedule, added up over each policy that might be real.
@@ -81,4 +102,35 @@ fn doubt_after(fitting: [Policy], question: Question, schedule: Schedule) -> Int
   }
 
   lookalikes.values().sum(group => group.size * cards_left(group, question))
+}
+
+proof fn one_divides(fitting: [Policy], question: Question, kit: [ShortSchedule]) {
+  require settles(question, kit), not is_settled(fitting, question)
+  claim any schedule in kit { divides(fitting, schedule) }
+
+  prove every one in fitting {
+    every other in fitting {
+      every schedule in kit { fits(one, other, schedule) or divides(fitting, schedule) }
+    }
+  } by {
+    two_divide(fitting, one, other, schedule)
+  }
+
+  prove every one in fitting {
+    every other in fitting {
+      one.card(question) == other.card(question)
+        or any schedule in kit { not fits(one, other, schedule) }
+    }
+  }
+}
+
+proof fn two_divide(fitting: [Policy], one: Policy, other: Policy, schedule: Schedule) {
+  require fitting.has(one), fitting.has(other)
+  claim fits(one, other, schedule) or divides(fitting, schedule)
+
+  prove every real in fitting {
+    if fits(real, one, schedule) { fits(real, other, schedule) == fits(one, other, schedule) }
+  } by {
+    evidence.lookalikes_agree(real, one, schedule)
+  }
 }

@@ -49,7 +49,7 @@ test "an experiment that would only bear on other questions is passed over" {
   // In the second it opens on 6, and then has stops on 7 and 5.
   known = Policy { dispatch: :take_turns, favorite: :jade, momentum: :finishes }
   fitting = known.variations([:stop_tie, :parking])
-  kit = kit_for(:stop_tie).schedules
+  kit = kit_for(:stop_tie)
   expect kit.all(schedule => is_telling(fitting, schedule))
   expect suggestion(fitting, :stop_tie) == kit[1]
 }

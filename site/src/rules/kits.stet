@@ -1,27 +1,22 @@
 // The experiments that can be suggested. Each question has a kit of them that settles it, whatever
 // the building's other habits are.
-import ./building { replay }
-import ./evidence { fits_all }
 import ./policy { Card, Policy, Question, all_policies }
-import ./scene { Replay }
 import ./schedule { Schedule, trip }
+import ./verdict {
+  Footprint, ShortSchedule, are_told_apart, footprint, footprints_differ, is_footprint,
+}
 
-pub type Kit { pub readonly question: Question, pub readonly schedules: List<Schedule> }
-  claim @schedules.size <= 5 and every schedule in @schedules { 1 <= schedule.size() <= 3 }
-  claim settles(@question, @schedules)
-
-// Two policies look alike on all of these schedules only if they answer the question alike.
-pub spec fn settles(question: Question, schedules: [Schedule]) -> Bool {
+// Any two policies that answer the question differently look different on one of these schedules.
+pub spec fn settles(question: Question, schedules: [ShortSchedule]) -> Bool {
   every one: Policy {
     every other: Policy {
-      if fits_all(one, other, schedules) { one.card(question) == other.card(question) }
+      one.card(question) == other.card(question) or are_told_apart(one, other, schedules)
     }
   }
 }
 
-// A random search found these, favoring few passengers and short replays. It needs no proof, since
-// `Kit.checked` tries what it found.
-table proposed(question: Question) -> List<Schedule> {
+// A random search found these, favoring few passengers and short replays.
+pub table kit_for(question: Question) -> List<ShortSchedule> {
   :dispatch   => [
     Schedule.of([trip(0, 3, 4), trip(1, 4, 3)]),
     Schedule.of([trip(0, 4, 5), trip(5, 5, 4)]),
@@ -45,29 +40,42 @@ table proposed(question: Question) -> List<Schedule> {
     Schedule.of([trip(0, 2, 4), trip(1, 5, 4), trip(2, 3, 2)]),
     Schedule.of([trip(0, 2, 4), trip(0, 6, 5), trip(2, 3, 4)]),
   ]
-  :parking    => [Schedule.of([trip(0, 2, 3), trip(0, 6, 5)])]
+  :parking    => [Schedule.of([trip(0, 2, 3), trip(0, 5, 4)])]
 }
 
-// The build plays every policy on these, and fails if a kit doesn't settle its question.
-const kits: List<Kit> = Question.all.map(
-  question => Kit.checked(question, proposed(question)) else panic("a kit isn't enough")
-)
+// The build plays every policy on each kit. As in decisive.stet, the prover sees only the answer.
+const kits_are_enough: Bool = Question.all.all(question => is_enough(question, kit_for(question)))
 
-pub fn kit_for(question: Question) -> Kit {
-  claim result.question == question
-
-  kits[Int(question)]
+pub proof fn kits_are_short_and_enough(question: Question) {
+  claim kits_are_enough
+  claim kit_for(question).size <= 5
+  claim every schedule in kit_for(question) { 1 <= schedule.size() <= 3 }
 }
 
-fn Kit.checked(question: Question, schedules: [Schedule]) -> Kit? {
-  if schedules.size > 5 or schedules.any(it => not (1 <= it.size() <= 3)) { return none }
+fn is_enough(question: Question, schedules: [ShortSchedule]) -> Bool {
+  claim if result { settles(question, schedules) }
 
-  var card_behind = Map<List<Replay>, Card>()
-  for policy in all_policies() {
-    card = policy.card(question)
-    seen = schedules.map(schedule => replay(policy, schedule))
-    if card_behind.get_or_insert(seen, card) != card { return none }
+  var card_behind = Map<Footprint, Card>()
+  spec var kept: [Footprint] = []
+  policies = all_policies()
+  for at, policy in policies {
+    invariant kept.size == at and every i in 0..at {
+      card_behind.get(kept[i]) == policies[i].card(question)
+        and is_footprint(kept[i], policies[i], schedules)
+    }
+
+    (seen, card) = (footprint(policy, schedules), policy.card(question))
+    spec kept = kept + [seen]
+    if card_behind.get_or_insert(seen, card) != card { return false }
   }
 
-  Kit { question, schedules }
+  prove every i, one in policies {
+    every j, other in policies {
+      if one.card(question) != other.card(question) { are_told_apart(one, other, schedules) }
+    }
+  } by {
+    footprints_differ(one, kept[i], other, kept[j], schedules)
+  }
+
+  true
 }

@@ -1,6 +1,11 @@
-test "a kit is refused if it has a schedule too few, or is for another question" {
+// This repeats the build's check, in case the line that asks for it slips.
+test "each kit is enough for its question" {
   set_time_limit(120s)
-  expect Kit.checked(:stop_tie, proposed(:stop_tie)) is not none
-  expect Kit.checked(:stop_tie, proposed(:stop_tie)[..1]) is none
-  expect Kit.checked(:stop_tie, proposed(:parking)) is none
+  for question in Question.all { expect is_enough(question, kit_for(question)) }
+}
+
+test "a kit isn't enough with a schedule too few, or for another question" {
+  set_time_limit(120s)
+  expect not is_enough(:stop_tie, kit_for(:stop_tie)[..1])
+  expect not is_enough(:stop_tie, kit_for(:parking))
 }

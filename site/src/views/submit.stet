@@ -124,7 +124,9 @@ view Solved(on.close) {
     <p class="tally">
       "{desk.case.name}, solved with {desk.dossier.rejected.size.with_noun("rejected theory", "rejected theories")}."
     </p>
-    if help_named(desk.dossier.help_taken) is some(kinds) { <p class="aid">"Help taken: {kinds}."</p> }
+    if help_named(desk.dossier.help_taken) is some(kinds) {
+      <p class="aid">"Help taken: {kinds}."</p>
+    }
     <dl>
       for question in Question.all {
         face = face_of(desk.case.real.card(question))
