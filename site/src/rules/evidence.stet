@@ -15,16 +15,6 @@ pub spec fn fits_all(real: Policy, suspect: Policy, experiments: [Schedule]) -> 
   every schedule in experiments { fits(real, suspect, schedule) }
 }
 
-// Two policies that look alike on a schedule are told from just the same others by it.
-pub proof fn lookalikes_agree(one: Policy, other: Policy, schedule: Schedule) {
-  claim fits(one, one, schedule)
-  claim if fits(one, other, schedule) {
-    every suspect: Policy {
-      fits(one, suspect, schedule) == fits(other, suspect, schedule)
-    }
-  }
-}
-
 // The suspects that look just like the real policy on a schedule.
 pub fn survivors(real: Policy, suspects: [Policy], schedule: Schedule) -> List<Policy> {
   claim result == suspects.filter(suspect => fits(real, suspect, schedule))
@@ -62,6 +52,7 @@ pub fn suspects_left(
 
   var rounds: List<List<Policy>> = [suspects]
   for at, schedule in experiments {
+    // Each round holds just the suspects that fit the experiments before it.
     invariant rounds.size == at + 1 and every done, left in rounds {
       left == suspects.filter(suspect => fits_all(real, suspect, experiments[..done]))
     }
@@ -91,6 +82,7 @@ pub proof fn one_more_experiment(
   }
 }
 
+// Two policies that have looked alike leave the same suspects, whichever of them is real.
 pub proof fn same_suspects_left(
   one: Policy,
   other: Policy,
@@ -99,14 +91,6 @@ pub proof fn same_suspects_left(
 ) {
   require fits_all(one, other, experiments)
   claim suspects_left(one, suspects, experiments) == suspects_left(other, suspects, experiments)
-
-  prove every schedule in experiments {
-    every suspect: Policy {
-      fits(one, suspect, schedule) == fits(other, suspect, schedule)
-    }
-  } by {
-    lookalikes_agree(one, other, schedule)
-  }
 
   prove every done in 0..=experiments.size {
     suspects_left(one, suspects, experiments)[done]

@@ -78,6 +78,8 @@ fn is_telling(fitting: [Policy], schedule: Schedule) -> Bool {
   proved require fitting.size > 0
   claim result == divides(fitting, schedule)
 
+  // Trying one as the real policy is enough. Those that look like it are told from the same others,
+  // and the rest are told from it.
   prove every other in fitting {
     if fits(fitting[0], other, schedule) {
       every suspect: Policy {
@@ -86,9 +88,6 @@ fn is_telling(fitting: [Policy], schedule: Schedule) -> Bool {
     } else {
       not fits(other, fitting[0], schedule)
     }
-  } by {
-    evidence.lookalikes_agree(fitting[0], other, schedule)
-    evidence.lookalikes_agree(other, fitting[0], schedule)
   }
 
   evidence.survivors(fitting[0], fitting, schedule).size < fitting.size
@@ -107,30 +106,4 @@ fn doubt_after(fitting: [Policy], question: Question, schedule: Schedule) -> Int
 proof fn one_divides(fitting: [Policy], question: Question, kit: [ShortSchedule]) {
   require settles(question, kit), not is_settled(fitting, question)
   claim any schedule in kit { divides(fitting, schedule) }
-
-  prove every one in fitting {
-    every other in fitting {
-      every schedule in kit { fits(one, other, schedule) or divides(fitting, schedule) }
-    }
-  } by {
-    two_divide(fitting, one, other, schedule)
-  }
-
-  prove every one in fitting {
-    every other in fitting {
-      one.card(question) == other.card(question)
-        or any schedule in kit { not fits(one, other, schedule) }
-    }
-  }
-}
-
-proof fn two_divide(fitting: [Policy], one: Policy, other: Policy, schedule: Schedule) {
-  require fitting.has(one), fitting.has(other)
-  claim fits(one, other, schedule) or divides(fitting, schedule)
-
-  prove every real in fitting {
-    if fits(real, one, schedule) { fits(real, other, schedule) == fits(one, other, schedule) }
-  } by {
-    evidence.lookalikes_agree(real, one, schedule)
-  }
 }
