@@ -323,3 +323,15 @@ test "How to play explains each kind of help" {
     expect tab.has_text(css("dialog"), words)
   }
 }
+
+test "undoing a suggestion, and redoing it, keeps the focus too" {
+  tab = open_tab("/")
+  tab.press_in(suggest, "enter")
+  for button in ["Undo", "Redo"] {
+    tab.press_in(button, "enter")
+    wait(1s)
+    expect tab.is_disabled(button) and tab.is_focused(button)
+  }
+
+  expect staged(tab) == ["Bea 0: 4 to 3"]
+}

@@ -12,11 +12,12 @@ pub view Passengers() {
   <section class="panel" aria-label="Passengers">
     <header>
       <h2>"Passengers"</h2>
+      // Each of these two disables itself by its last step, and `disabled` would drop the focus.
       <button
         class="ghost icon small"
         aria-label="Undo"
         data-tip="Undo"
-        disabled={not staging.can_undo}
+        aria-disabled={not staging.can_undo}
         on.click={staging.go_back()}
       >
         <Icon name={icons.undo_2}/>
@@ -25,7 +26,7 @@ pub view Passengers() {
         class="ghost icon small"
         aria-label="Redo"
         data-tip="Redo"
-        disabled={not staging.can_redo}
+        aria-disabled={not staging.can_redo}
         on.click={staging.go_forward()}
       >
         <Icon name={icons.redo_2}/>
