@@ -1,8 +1,9 @@
 #!/usr/bin/env python3
-"""Checks that the shapes which show a difference can be seen, in the built site.
+"""Checks what the page tests can't, in the built site: what can be seen, and how long help takes.
 
 The page tests measure where shapes are, but can't see color or opacity. This takes a picture with
-a shape and without it, and counts the pixels that clearly changed.
+a shape and without it, and counts the pixels that clearly changed. Their clock is simulated too, so
+this times the suggestions.
 """
 import functools, http.server, json, os, shutil, signal, subprocess, sys, tempfile, threading, time
 
@@ -107,6 +108,30 @@ def check(tab, url):
     for shape in (".mark", ".pointer", ".legend .line", ".legend .band"):
         expect_seen(f"dialog {shape}")
 
+    # The rejection has settled "Tied cars", which is the open question.
+    tab.on("dialog footer button", "click()")
+    tab.on("[aria-label='Cross out cards']", "click()")
+    tab.on("[aria-label='Your theory']", "scrollIntoView()")
+    for shape, state in ((".slot.settled", "settled"), (".habit.crossed", "crossed")):
+        tab.on(shape, f"dataset.tried = '{state}'")
+        expect_seen(f"[data-tried={state}]", f"classList.remove('{state}')",
+                    f"classList.add('{state}')")
+
+
+def check_speed(tab, url):
+    """Takes each question's suggestion while all 1,536 policies fit."""
+    tab.call("Page.navigate", url=f"{url}?case=8")
+    tab.on("[aria-current=page][href='?case=8']", "tagName")
+    for question in range(1, 8):
+        tab.on(f"[role=tab]:nth-of-type({question})", "click()")
+        tab.picture()
+        start = time.monotonic()
+        tab.on("[aria-label='Suggest an experiment']", "click()")
+        tab.run("new Promise(requestAnimationFrame)")
+        seconds = time.monotonic() - start
+        assert tab.run("document.querySelector('.offer p').textContent").startswith("Staged")
+        assert seconds < 1, f"the suggestion for question {question} took {seconds:.2f} s"
+
 
 def main():
     program = os.environ.get("CHROME_PATH") or os.environ.get("CHROME") or next(
@@ -129,7 +154,9 @@ def main():
                                    stdin=subprocess.PIPE, stdout=subprocess.PIPE,
                                    stderr=subprocess.DEVNULL)
         try:
-            check(Tab(browser), f"http://127.0.0.1:{server.server_port}/")
+            tab, url = Tab(browser), f"http://127.0.0.1:{server.server_port}/"
+            check(tab, url)
+            check_speed(tab, url)
         finally:
             browser.terminate()
             browser.wait()
