@@ -1,19 +1,22 @@
 // Judges a theory by how it behaves. The judge never compares cards: it can only reject a theory by
 // producing a short schedule on which the theory and the real controller look different.
 import ./building { replay }
-import ./policy { Policy, all_policies, copies }
+import ./policy { CarName, Policy, all_policies, copies }
 import ./rulebook
 import ./scene { Scene, first_difference }
 import ./schedule { Schedule, trip }
 
 part decisive
+part overlooked
 
 const max_short_passengers = 3
 const last_short_tick = 8
 
 pub type ShortSchedule = Schedule where it.size() <= max_short_passengers
 
-pub data Counterexample { schedule: ShortSchedule, tick: Size }
+// `experiment` is the schedule's number in the notebook, if that's where the inspector found it.
+pub data Counterexample { schedule: ShortSchedule, tick: Size, experiment: Size? = none }
+
 pub type Verdict = accepted | rejected(Counterexample)
 
 // These were picked by a greedy search, until no two policies behaved alike on all of them.

@@ -1,5 +1,6 @@
 import ./policy { CarName, Card, Question, all_policies, cards_for }
 import ./scene { Scene }
+import ./schedule { Trip }
 
 // The judge accepts a theory that agrees on every probe, so this shows that it accepts no wrong
 // one. The replays are cut short, which shows that some probe always differs by tick 8.
@@ -77,3 +78,81 @@ test "the hardest theory to reject takes until tick 8" {
 }
 
 test "the one-passenger probes wouldn't be enough" { expect not tell_all_apart(probes[..3]) }
+
+const hotel = Policy { favorite: :jade, parking: :middle }
+
+// The number of the experiment that a rejection names, and its tick.
+fn named(real: Policy, theory: Policy, notebook: [List<Trip>]) -> (Size, Size)? {
+  experiments = notebook.map(trips => Schedule.of(trips))
+  outcome = inspect(real, theory, experiments)
+  if outcome is :rejected(shown) and shown.experiment is some(number) {
+    expect shown.schedule == experiments[number - 1] and theory != real
+    return (number, shown.tick)
+  }
+
+  expect outcome == judge(real, theory)
+  none
+}
+
+test "the first experiment that can serve is used, even if a later one parts sooner" {
+  notebook: List<List<Trip>> = [[trip(0, 2, 3)], [trip(0, 4, 3)]]
+  expect named(hotel, Policy {}, notebook) == (1, 4)
+  expect named(hotel, Policy { parking: :middle }, notebook) == (2, 1)
+  expect named(hotel, Policy { parking: :middle }, notebook[..1]) is none
+  expect named(hotel, Policy {}, []) is none and named(hotel, hotel, notebook) is none
+}
+
+test "an experiment serves with three passengers, and is passed over with four" {
+  (three, four) = (List.filled(3, trip(0, 4, 3)), List.filled(4, trip(0, 4, 3)))
+  theory = Policy { ..hotel, favorite: :amber }
+  crowded = Schedule.of(four)
+  expect first_difference(replay(hotel, crowded), replay(theory, crowded)) == 1
+  expect named(hotel, theory, [four]) is none and named(hotel, theory, [four, three]) == (2, 1)
+}
+
+test "an experiment serves if it parts at tick 8, and is passed over at tick 9" {
+  notebook: List<List<Trip>> = [[trip(5, 2, 3)], [trip(4, 2, 3)]]
+  theory = Policy { ..hotel, parking: :stays }
+  expect try_schedule(hotel, theory, Schedule.of(notebook[0]))?.tick == 9
+  expect named(hotel, theory, notebook[..1]) is none and named(hotel, theory, notebook) == (2, 8)
+}
+
+test "an experiment that parts in doors or passengers alone is passed over" {
+  (real, trips, tick): (Policy, List<Trip>, Size) = each(
+    (hotel, [trip(0, 1, 7), trip(0, 4, 2), trip(0, 6, 5)], 5),
+    (Policy { dispatch: :least_busy, parking: :lobby }, [trip(0, 4, 5), trip(0, 4, 6)], 3),
+  )
+
+  theory = Policy { ..real, favorite: real.favorite.other }
+  expect try_schedule(real, theory, Schedule.of(trips))?.tick == tick
+  expect named(real, theory, [trips]) is none
+  expect named(real, theory, [trips, [trip(0, 4, 3)]]) == (2, 1)
+}
+
+// Goes through the notebook a tick at a time, as a player would.
+fn looked_up(real: Policy, theory: Policy, notebook: [List<Trip>]) -> (Size, Size)? {
+  for at, trips in notebook {
+    if trips.size > 3 { continue }
+    for tick in 0..=8 {
+      (seen, expected) = (replay(real, Schedule.of(trips)), replay(theory, Schedule.of(trips)))
+      (one, other) = (seen.at(tick), expected.at(tick))
+      if one.amber.floor != other.amber.floor or one.jade.floor != other.jade.floor {
+        return (at + 1, tick)
+      }
+
+      if one != other { break }
+    }
+  }
+
+  none
+}
+
+test "the inspector finds in any notebook what a slow search does" (
+  real: Policy,
+  mistakes: List<Card>,
+  notebook: List<List<Trip>>,
+) {
+  var theory = real
+  for card in mistakes { theory = theory.playing(card) }
+  expect named(real, theory, notebook) == looked_up(real, theory, notebook)
+}
