@@ -71,6 +71,14 @@ pub fn stage_one(tab: BrowserTab, from: Int, to: Int) {
   tab.type("Bea's destination", "{to}")
 }
 
+pub fn watch_one(tab: BrowserTab, from: Int, to: Int) {
+  if tab.is_enabled("Clear") { tab.click("Clear") }
+  tab.click("Add a passenger")
+  tab.type("Bea's floor", "{from}")
+  tab.type("Bea's destination", "{to}")
+  tab.click("Skip to the end")
+}
+
 pub fn suspects(tab: BrowserTab) -> Text { tab.texts(css(".suspects p")).join("") }
 
 pub fn stars(tab: BrowserTab) -> Text {

@@ -5,7 +5,7 @@ import ./evidence
 import ./hints
 import ./policy { Card, Policy, Question }
 import ./schedule { Schedule }
-import ./verdict { Verdict, judge }
+import ./verdict { Verdict, inspect }
 
 part promises
 
@@ -80,7 +80,7 @@ pub fn Dossier.record(edit self, schedule: Schedule) {
 
 // Sending in the same wrong theory again costs nothing, and nor does anything once it's solved.
 pub fn Dossier.submit(edit self, real: Policy, theory: Policy) -> Verdict {
-  claim result == judge(real, theory)
+  claim result == inspect(real, theory, old @experiments)
   claim @is_solved == (old @is_solved or result is :accepted)
   claim if result is :accepted or old @is_solved or old @rejected.has(theory) {
     @stars() == old @stars()
@@ -97,7 +97,7 @@ pub fn Dossier.submit(edit self, real: Policy, theory: Policy) -> Verdict {
   claim @experiments == old @experiments
     or (result is :rejected(shown) and @experiments == old @experiments + [shown.schedule])
 
-  outcome = judge(real, theory)
+  outcome = inspect(real, theory, @experiments)
   match outcome {
     :accepted => @is_solved = true
     :rejected(shown) => {

@@ -1,6 +1,6 @@
 import json
 import test_tabs { BrowserTab, css, open_tab, wait }
-import ../helpers { choose, hotel_opening, solve_hotel, staged, stars, suspects, tick }
+import ../helpers { choose, hotel_opening, solve_hotel, staged, stars, suspects, tick, watch_one }
 import ../rules/dossier { Dossier }
 import ../rules/policy { Question }
 import ../rules/schedule { Schedule, trip }
@@ -33,14 +33,6 @@ fn crossings(tab: BrowserTab, question: Str) -> List<Text> {
 fn declassified(tab: BrowserTab) -> (Text, List<Text>) {
   score = tab.attribute(css("dialog .stars"), "aria-label") else panic("the stars have no label")
   (score, tab.texts(css("dialog .aid")))
-}
-
-fn watch_one(tab: BrowserTab, from: Int, to: Int) {
-  if tab.is_enabled("Clear") { tab.click("Clear") }
-  tab.click("Add a passenger")
-  tab.type("Bea's floor", "{from}")
-  tab.type("Bea's destination", "{to}")
-  tab.click("Skip to the end")
 }
 
 test "each hidden question says how many of its cards are left, for free" {

@@ -82,7 +82,13 @@ view Rejected(theory: Policy, shown: Counterexample, on.close, on.watch) {
 
   <dialog.Dialog class="reply" aria-label="Rejected" on.close={on.close()}>
     <h2 class="stamp rejected">"Rejected"</h2>
-    <p>"The inspector tried your theory on this schedule, which is now in your notebook."</p>
+    <p class="source">
+      if shown.experiment is some(number) {
+        "Experiment {number} in your notebook already rules this theory out."
+      } else {
+        "The inspector tried your theory on this schedule, which is now in your notebook."
+      }
+    </p>
     <ul class="witnesses">
       for passenger in shown.schedule.passengers {
         trip = passenger.trip
