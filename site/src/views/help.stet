@@ -17,6 +17,9 @@ pub view Help(on.close) {
   <dialog.Dialog class="help" aria-label="How to play" on.close={on.close()}>
     <h2 tabindex="-1" autofocus>"How to play"</h2>
     <Steps/>
+    <p class="inspector">
+      "The inspector looks in your notebook first, for an experiment of up to three passengers that parts from your theory by tick 8 with a car on the wrong floor."
+    </p>
     <h3>"If you're stuck"</h3>
     <ul>
       <li>

@@ -547,3 +547,9 @@ test "an entry that parts late, in a crowd or in doors alone leaves the rejectio
   tab.click("Submit theory")
   expect told(tab) == usual and usual[0] == inspector_tried and experiment_count(tab) == 2
 }
+
+test "How to play says that the inspector looks in the notebook first" {
+  tab = open_tab("/")
+  tab.click("How to play")
+  expect tab.has_text(css("dialog"), "The inspector looks in your notebook first")
+}
