@@ -5,7 +5,7 @@ import ./evidence
 import ./hints
 import ./policy { Card, Policy, Question }
 import ./schedule { Schedule }
-import ./verdict { Verdict, inspect }
+import ./verdict { Verdict, inspect, judge }
 
 part promises
 
@@ -81,6 +81,9 @@ pub fn Dossier.record(edit self, schedule: Schedule) {
 // Sending in the same wrong theory again costs nothing, and nor does anything once it's solved.
 pub fn Dossier.submit(edit self, real: Policy, theory: Policy) -> Verdict {
   claim result == inspect(real, theory, old @experiments)
+
+  // The notebook has no say in whether a theory is accepted, or in what it costs.
+  claim (result is :accepted) == (judge(real, theory) is :accepted)
   claim @is_solved == (old @is_solved or result is :accepted)
   claim if result is :accepted or old @is_solved or old @rejected.has(theory) {
     @stars() == old @stars()
@@ -89,6 +92,11 @@ pub fn Dossier.submit(edit self, real: Policy, theory: Policy) -> Verdict {
   }
 
   claim if result is :rejected(shown) { @experiments.has(shown.schedule) }
+
+  // A rejection that names an experiment shows that very one, and gives nothing new away.
+  claim if result is :rejected(shown) and shown.experiment is some(number) {
+    @experiments == old @experiments and @experiments.get(number - 1) == shown.schedule
+  }
 
   // Nothing is lost, and nothing is added but this theory and the schedule that refutes it.
   claim self

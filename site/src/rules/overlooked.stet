@@ -2,11 +2,39 @@ part of verdict
 
 // The inspector looks in the notebook first, so that a player is shown the evidence that they had.
 
+spec fn can_serve(real: Policy, theory: Policy, schedule: Schedule) -> Bool {
+  schedule.size() <= 3 and any tick in 0..=8 {
+    rulebook.floors_differ(real, theory, schedule, tick)
+      and every earlier in 0..tick { rulebook.look_alike(real, theory, schedule, earlier) }
+  }
+}
+
 // The judge alone decides whether a theory is wrong. The notebook only changes how that's shown.
 pub fn inspect(real: Policy, theory: Policy, experiments: [Schedule]) -> Verdict {
+  claim terminates
+  claim never panics
+  claim (result is :accepted) == (judge(real, theory) is :accepted)
+
+  // Wherever its schedule comes from, a rejection is short and names the first difference.
+  claim if result is :rejected(shown) {
+    1 <= shown.schedule.size() <= 3 and shown.tick <= 8 and parts_at(real, theory, shown)
+  }
+
+  // It's the first experiment that can serve, or else the judge's own rejection.
+  claim if result is :rejected(shown) {
+    match shown.experiment {
+      some(number) => experiments.get(number - 1) == shown.schedule
+        and rulebook.floors_differ(real, theory, shown.schedule, shown.tick)
+        and every earlier in experiments[..number - 1] { not can_serve(real, theory, earlier) }
+      none => result == judge(real, theory)
+        and every schedule in experiments { not can_serve(real, theory, schedule) }
+    }
+  }
+
   :rejected(fresh) = judge(real, theory) else return :accepted
   for at, schedule in experiments {
     if try_experiment(real, theory, schedule) is some(shown) {
+      proof rulebook.needs_a_passenger(real, theory, schedule, shown.tick)
       return :rejected(Counterexample { ..shown, experiment: at + 1 })
     }
   }
@@ -17,6 +45,14 @@ pub fn inspect(real: Policy, theory: Policy, experiments: [Schedule]) -> Verdict
 // An experiment has to be as short and as plain as the judge's own schedules are. A sketch doesn't
 // draw who boards which car, so it takes a car on the wrong floor.
 fn try_experiment(real: Policy, theory: Policy, schedule: Schedule) -> Counterexample? {
+  claim (result is not none) == can_serve(real, theory, schedule)
+  claim if result is some(shown) {
+    shown.schedule == schedule
+      and shown.tick <= 8
+      and parts_at(real, theory, shown)
+      and rulebook.floors_differ(real, theory, schedule, shown.tick)
+  }
+
   if schedule.size() > max_short_passengers { return none }
   shown = try try_schedule(real, theory, copy schedule)
   if shown.tick > last_short_tick { return none }

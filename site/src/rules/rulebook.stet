@@ -207,6 +207,12 @@ pub spec fn look_alike(one: Policy, other: Policy, schedule: Schedule, tick: Int
   sight(world_at(one, passengers, tick)) == sight(world_at(other, passengers, tick))
 }
 
+pub spec fn floors_differ(one: Policy, other: Policy, schedule: Schedule, tick: Int) -> Bool {
+  ours = sight(world_at(one, schedule.passengers, tick))
+  theirs = sight(world_at(other, schedule.passengers, tick))
+  ours.amber.floor != theirs.amber.floor or ours.jade.floor != theirs.jade.floor
+}
+
 // With nobody staged, no habit shows.
 pub proof fn needs_a_passenger(one: Policy, other: Policy, schedule: Schedule, tick: Size) {
   claim schedule.size() > 0 or look_alike(one, other, schedule, tick)

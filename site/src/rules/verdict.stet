@@ -77,6 +77,9 @@ pub fn judge(real: Policy, theory: Policy) -> Verdict {
     }
   }
 
+  // Its own schedules are never passed off as the player's.
+  claim if result is :rejected(shown) { shown.experiment is none }
+
   // A player who has found the real policy is never told that they're wrong.
   claim if theory == real { result is :accepted }
 
@@ -86,6 +89,7 @@ pub fn judge(real: Policy, theory: Policy) -> Verdict {
   var best: Counterexample? = none
   for at, probe in probes {
     invariant if best is some(kept) { kept.tick <= 8 and parts_at(real, theory, kept) }
+    invariant if best is some(kept) { kept.experiment is none }
     invariant best is not none or every tried in probes[..at] {
       every tick in 0..=last_short_tick { rulebook.look_alike(real, theory, tried, tick) }
     }
@@ -122,6 +126,7 @@ fn try_schedule(real: Policy, theory: Policy, schedule: ShortSchedule) -> Counte
 fn simplify(real: Policy, theory: Policy, found: Counterexample) -> Counterexample {
   proved require parts_at(real, theory, found)
   claim parts_at(real, theory, result)
+  claim if found.experiment is none { result.experiment is none }
 
   var simplest = found
   for passenger in reverse found.schedule.passengers {
