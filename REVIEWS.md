@@ -54,3 +54,70 @@ Each of these was seen. All but the last two are limits that README.md names.
 - Double clicks and taps, a held Enter, keys behind a dialog, odd addresses, Back during a run, coming
   back to a page whose save had changed, full storage, and wordy rejections on a phone.
 - A notebook of 1,000 experiments, which loaded in 1.3 s. Each step tried took under a second.
+
+## 2027-01-09, of dfaf414
+
+A second look at the same code, in the places that the review above left out. It found two small
+bugs, in saving and in typing a tick. The drag bug above is still open, and is worse than either.
+
+### Bug: an experiment is lost if two hidden tabs finish their replays in the same second
+
+**Input.** With nothing saved, open building 1 in one tab and building 2 in another. Press "Run" in
+the first, and four to five seconds later in the second. Look at a third tab for 16 seconds, and
+then go back to each.
+
+**Right answer.** Each notebook has its experiment, and building 2 says "6 of 8 policies fit".
+README.md says that the notebook keeps each schedule that's watched to the end, and both do if the
+presses are 3 or 6 seconds apart.
+
+**What it did.** In 4 of 10 tries, building 2 stood at its last tick, 10, with an empty notebook and
+"8 of 8 policies fit". The save had nothing for building 2. The player has to run it again.
+
+With two windows in view, saves a millisecond apart or less lost one of the two in 3 of 4 tries, and
+none of 15 was lost at 2 to 101 ms. So it takes the hidden tabs for a player to meet this.
+
+### Bug: typing 1 or 11 as a passenger's tick can give tick 10
+
+**Input.** In building 1, with its opening passengers, put the focus on Cal's tick, which is 2, and
+type 1. Then put it on Bea's, which is 0, and type 11.
+
+**Right answer.** Cal calls at tick 1 and Bea at tick 11. README.md says that in a passenger's closed
+field "digits set the field".
+
+**What it did.** Both call at tick 10. Typing 1 also gave 10 from ticks 1 and 5, and 11 from tick 10.
+It gave 1 only from tick 0, of those tried. Typing 3 or 10 worked. The field does show the wrong tick.
+
+### For the owner to decide
+
+Each of these was seen.
+
+- **On a phone, "Next building" doesn't show the next building.** At 390 by 760, solve building 1 and
+  press it. The page stays scrolled to the cards, with the new name, complaint, towers and timeline
+  all above the screen. Nothing in sight says which building this is.
+- **On a phone held sideways, a rejection opens scrolled to its end.** At 844 by 390, "Rejected",
+  "Experiment 1 in your notebook already rules this theory out." and the passengers are out of sight.
+  "Watch it happen" then shows the towers without their captions, the tick or the sentence.
+- **A car keeps its direction if a call comes just as its last passenger gets out.** In building 4,
+  stage Bea from 2 to 3, and at tick 3 Cal from 2 to 1 and Dot from 4 to 7. Amber empties at tick 3
+  and goes on up. With the calls at tick 4 it goes down. "A car with no stops forgets its direction"
+  can be read either way, and a player who reads it the other way could blame the wrong card.
+- **Three buttons drop the focus:** "Clear", the "Add a passenger" that adds the sixth, and "Next
+  building". After the first two, the shortcuts were tried and still work.
+- **In a light high-contrast theme,** Dot's arrow and wait, and the current tick's number, are nearly
+  white on white. The timeline's key loses its marks for "doors open" and "your theory".
+- **On a touch screen 320 wide,** the tick slider runs 22 pixels off the page.
+
+### What was tried
+
+All of it was in the built site in Chromium, with touch and high contrast emulated.
+
+- 60 random schedules in random towers, a tick at a time, for 1,284 ticks. The commentary, each
+  passenger's line in the form, the slider, and the timeline's waits, paths and stops always agreed
+  with the real tower. No experiment was kept before everyone was delivered.
+- Back and Forward after editing fields, with and without the browser's page cache, and with another
+  tab's edit in between. Back under a rejection and under "Start this case over?". No old value came
+  back, and no dialog outlived its building.
+- Drags that end off the timeline or outside the window, a right click or Undo during a drag, and a
+  swipe or "How to play" over a half-placed passenger. Shortcuts with Caps Lock and a shifted ".".
+- A rejection and its replay at 11 sizes, from 320 by 568 to 1920 by 1080.
+- A browser that refuses storage altogether. The page says so, and a case can still be solved.
