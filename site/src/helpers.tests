@@ -71,6 +71,17 @@ pub fn stage_one(tab: BrowserTab, from: Int, to: Int) {
   tab.type("Bea's destination", "{to}")
 }
 
+// Adds passengers by the form, after those who are there.
+pub fn stage_trips(tab: BrowserTab, trips: [Trip]) {
+  for journey in trips {
+    name = Guest.all[tab.count(css("[aria-label=Passengers] li"))].title
+    tab.click("Add a passenger")
+    tab.type("{name}'s tick", "{journey.tick}")
+    tab.type("{name}'s floor", "{journey.from}")
+    tab.type("{name}'s destination", "{journey.to}")
+  }
+}
+
 pub fn watch_one(tab: BrowserTab, from: Int, to: Int) {
   if tab.is_enabled("Clear") { tab.click("Clear") }
   tab.click("Add a passenger")

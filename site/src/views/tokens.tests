@@ -1,7 +1,7 @@
-import test_tabs { BrowserTab, css, open_blank_tab, open_tab, wait }
-import ../helpers { hotel_opening, open_with_theory, staged }
+import test_tabs { BoundingBox, BrowserTab, css, open_blank_tab, open_tab, wait }
+import ../helpers { hotel_opening, open_with_theory, stage_trips, staged }
 import ../rules/policy { Policy }
-import ../rules/schedule { Guest, trip }
+import ../rules/schedule { Guest, Trip, trip }
 
 with test_tabs
 
@@ -221,4 +221,84 @@ test "a tap for a seventh passenger says why there can't be one" {
   tab.finger_down(css("#timeline svg"), x_of(8), y_of(4))
   tab.finger_up()
   expect tab.is_visible(all_staged)
+}
+
+// A mouse on a desktop, or a finger on a phone.
+type Hand = mouse | finger
+
+fn open_ministry(hand: Hand, trips: [Trip]) -> BrowserTab {
+  tab = open_blank_tab()
+  if hand == :finger {
+    tab.add_touch_screen()
+    tab.resize(390, 760)
+  }
+
+  tab.visit("/?case=8")
+  stage_trips(tab, trips)
+  tab
+}
+
+// Where the browser has drawn a passenger's ".body" or their arrowhead's "path", on the timeline.
+fn drawn(tab: BrowserTab, guest: Guest, part: Str) -> BoundingBox {
+  chart = tab.bounding_box(css("#timeline svg"))
+  box = tab.bounding_box(css(".token.guest-{guest.name} {part}"))
+  BoundingBox { ..box, x: box.x - chart.x, y: box.y - chart.y }
+}
+
+fn middle(box: BoundingBox) -> (F64, F64) { (box.x + box.width / 2.0, box.y + box.height / 2.0) }
+
+fn drag(tab: BrowserTab, hand: Hand, from: (F64, F64), to: (F64, F64)) {
+  chart = css("#timeline svg")
+  if hand == :finger {
+    tab.finger_down(chart, from.0, from.1)
+    tab.finger_move(chart, to.0, to.1)
+    tab.finger_up()
+  } else {
+    tab.point_at(chart, from.0, from.1)
+    tab.pointer_down()
+    tab.point_at(chart, to.0, to.1)
+    tab.pointer_up()
+  }
+}
+
+test "among arrowheads that overlap, a drag changes the trip of the one that was pressed" {
+  set_time_limit(120s)
+  hand = each(Hand.mouse, Hand.finger)
+  tab = open_ministry(hand, List.filled_by(4, i => trip(2, 7 - i, 1)))
+  before = staged(tab)
+  for i in [1, 0, 2, 3] {
+    pressed = middle(drawn(tab, Guest.all[i], "path"))
+    drag(tab, hand, pressed, (pressed.0, y_of(3)))
+    var expected = copy before
+    expected[i] = "{Guest.all[i].title} 2: {7 - i} to 3"
+    expect staged(tab) == expected
+    tab.click("Undo")
+  }
+
+  // In a crowd of six, all that shows of Bea's arrowhead is a strip down its left side.
+  stage_trips(tab, [trip(2, 3, 1), trip(2, 2, 1)])
+  (crowd, head) = (staged(tab), drawn(tab, :bea, "path"))
+  for (across, down) in [(1.0, 0.5), (3.0, 1.0), (3.5, 5.0), (5.5, 6.0), (5.5, 9.0)] {
+    drag(tab, hand, (head.x + across, head.y + down), (head.x + across, y_of(2)))
+    expect staged(tab) == ["Bea 2: 7 to 2"] + crowd[1..]
+    tab.click("Undo")
+  }
+}
+
+test "a badge and an arrowhead side by side are told apart, and a near miss takes a lone one" {
+  set_time_limit(120s)
+  hand = each(Hand.mouse, Hand.finger)
+  tab = open_ministry(hand, [trip(2, 3, 5), trip(2, 6, 3), trip(2, 1, 2), trip(2, 7, 6)])
+  others: List<Text> = ["Dot 2: 1 to 2", "Eli 2: 7 to 6"]
+  drag(tab, hand, middle(drawn(tab, :bea, ".body")), (x_of(6), y_of(2)))
+  expect staged(tab) == ["Bea 6: 2 to 5", "Cal 2: 6 to 3"] + others
+
+  tab.click("Undo")
+  drag(tab, hand, middle(drawn(tab, :cal, "path")), (x_of(2), y_of(1)))
+  expect staged(tab) == ["Bea 2: 3 to 5", "Cal 2: 6 to 1"] + others
+
+  for name in ["Cal", "Dot", "Eli"] { tab.click("Remove {name}") }
+  (x, y) = middle(drawn(tab, :bea, "path"))
+  drag(tab, hand, (x + 7.0, y), (x + 7.0, y_of(7)))
+  expect staged(tab) == ["Bea 2: 3 to 7"]
 }
