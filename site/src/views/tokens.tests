@@ -1,3 +1,4 @@
+import random
 import test_tabs { BoundingBox, BrowserTab, css, open_blank_tab, open_tab, wait }
 import ../helpers { hotel_opening, open_with_theory, stage_trips, staged }
 import ../rules/policy { Policy }
@@ -301,4 +302,76 @@ test "a badge and an arrowhead side by side are told apart, and a near miss take
   (x, y) = middle(drawn(tab, :bea, "path"))
   drag(tab, hand, (x + 7.0, y), (x + 7.0, y_of(7)))
   expect staged(tab) == ["Bea 2: 3 to 7"]
+}
+
+// A badge or an arrowhead, as the browser has drawn it.
+data Shape { guest: Guest, trip: Trip, is_badge: Bool, box: BoundingBox }
+
+// In the order that they're painted, so that each hides those before it.
+fn shapes_drawn(tab: BrowserTab, trips: [Trip]) -> List<Shape> {
+  expect tab.count(css(".token")) == trips.size
+  var shapes = List<Shape>()
+  for i, journey in trips {
+    guest = Guest.all[i]
+    expect tab.count(css(".token:nth-child({i + 1} of .token).guest-{guest.name}")) == 1
+    for (is_badge, part) in [(false, "path"), (true, ".body")] {
+      shapes.push(Shape { guest, trip: journey, is_badge, box: drawn(tab, guest, part) })
+    }
+  }
+
+  shapes
+}
+
+// Whether a point is in the shape, once that has been grown by `margin` all round.
+fn Shape.covers(self, x: F64, y: F64, margin: F64) -> Bool {
+  center = middle(@box)
+  (across, down) = ((x - center.0).abs(), y - center.1)
+  if @is_badge {
+    return (across * across + down * down).sqrt() < @box.width / 2.0 + margin
+  }
+
+  from_tip = @box.height / 2.0 + if @trip.to > @trip.from { down } else { -down }
+  from_tip < @box.height + margin and across < from_tip / @box.height * @box.width / 2.0 + margin
+}
+
+// The shape that shows at a point, or else the only one that's very near. It's none on an edge.
+fn plainly_meant(shapes: [Shape], x: F64, y: F64) -> Shape? {
+  if shapes.last_where(shape => shape.covers(x, y, 1.0)) is some(top) {
+    return if top.covers(x, y, -0.5) { top } else { none }
+  }
+
+  [near] = shapes.filter(shape => shape.covers(x, y, 3.0)) else return none
+  is_in_reach = (x - middle(near.box).0).abs() + (y - middle(near.box).1).abs() < 8.0
+  if is_in_reach and not near.is_badge { near } else { none }
+}
+
+test "in any crowd, a drag moves the badge or arrowhead that shows under it, and nothing else" {
+  set_time_limit(120s)
+  (hand, size) = (each(Hand.mouse, Hand.finger), each(2..=6))
+  var rng = random.new(size)
+
+  // Nearly all share a tick, and all keep to three floors, so that their shapes overlap.
+  trips = List.filled_by(size, _ => {
+    from = rng.below(3)
+    trip(if rng.below(6) == 0 { 3 } else { 2 }, 2 + from, 2 + (from + 1 + rng.below(2)) % 3)
+  })
+
+  tab = open_ministry(hand, trips)
+  (before, shapes) = (staged(tab), shapes_drawn(tab, trips))
+  var presses = 0
+  while presses < 20 {
+    box = shapes[rng.below(shapes.size)].box
+    x = box.x - 3.0 + rng.float() * (box.width + 6.0)
+    y = box.y - 3.0 + rng.float() * (box.height + 6.0)
+    Shape { guest, trip: held, is_badge, .. } = plainly_meant(shapes, x, y) else continue
+    presses += 1
+
+    floor = if is_badge { held.from } else { held.to }
+    drag(tab, hand, (x, y), (x, y + y_of(6) - y_of(floor)))
+    var expected = copy before
+    (from, to) = if is_badge { (6, held.to) } else { (held.from, 6) }
+    expected[Int(guest)] = "{guest.title} {held.tick}: {from} to {to}"
+    expect staged(tab) == expected
+    tab.press("ctrl+z")
+  }
 }
