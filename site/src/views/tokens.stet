@@ -1,12 +1,34 @@
 // The passengers on the timeline. A press on one starts a gesture, and then bubbles up to the
 // timeline, which follows the pointer from there.
-import ../rules/gesture { Cell, Grip }
-import ../rules/schedule { Floor, Guest, Passenger, Schedule, lobby, top_floor }
+import page
+import ../rules/gesture { Cell }
+import ../rules/schedule { Guest, Passenger, lobby, top_floor }
 import ../state/desk
 import ../state/pointer
+import ./handles { Arrow, Handle, arrowhead_width }
 import ./layout { eye_level, tick_x }
 
 pub view Tokens(hovered: Cell?) {
+  var aimed: Handle? = none
+
+  // The event's target only says that someone is near. One passenger's reach can cover another,
+  // and a browser sends a finger's press to whatever it finds likeliest.
+  fn aim(event: PointerEvent) {
+    chart = page.rect("#timeline svg") else return
+    @aimed = handles.nearest(desk.staged, event.client_x - chart.x, event.client_y - chart.y)
+  }
+
+  fn grab(event: PointerEvent) {
+    if event.button != 0 { return }
+    aim(event)
+    Handle { passenger, part } = @aimed else return
+    Passenger { guest, trip } = passenger
+    match part {
+      :badge => pointer.grab(guest, :body(trip), Cell { tick: trip.tick, floor: trip.from })
+      :arrowhead => pointer.grab(guest, :arrow(trip), Cell { tick: trip.tick, floor: trip.to })
+    }
+  }
+
   if pointer.gesture is some(held) {
     if held.grip is :newcomer | :undecided {
       for floor in lobby..=top_floor if floor != held.start.floor {
@@ -22,58 +44,34 @@ pub view Tokens(hovered: Cell?) {
   } else if hovered is some(cell) and desk.staged.free_guest() is some(guest) {
     <Newcomer class="ghostly" guest={guest} cell={cell}/>
   }
-  for i, passenger in pointer.preview.passengers {
-    <Token passenger={passenger} nudge={nudge(pointer.preview, i)}/>
-  }
-}
-
-data Nudge { x: Int = 0, y: Int = 0 }
-
-// Passengers who share a tick are fanned out across its column, and also down the cell if they
-// share a floor.
-fn nudge(schedule: Schedule, index: Size) -> Nudge {
-  me = schedule.passengers[index]
-  in_column = schedule.passengers.filter(other => other.trip.tick == me.trip.tick)
-  in_cell = in_column.filter(other => other.trip.from == me.trip.from)
-  Nudge { x: fan(in_column, me, 18), y: fan(in_cell, me, 26) }
-}
-
-fn fan(group: [Passenger], member: Passenger, room: Int) -> Int {
-  rank = group.find(member) else panic("a passenger is in their own group")
-  gap = min(room * 2 / 3, room / max(1, group.size - 1))
-  gap * (2 * rank - group.size + 1) / 2
+  <g class="tokens" on.pointermove={aim(event)}>
+    for passenger in pointer.preview.passengers {
+      <Token
+        passenger={passenger}
+        arrow={handles.arrow_of(pointer.preview, passenger)}
+        aimed={@aimed}
+        on.pointerdown={grab(event)}
+      />
+    }
+  </g>
 }
 
 // A passenger at the tick and floor of their call, with an arrow to their destination.
-view Token(passenger: Passenger, nudge: Nudge) {
-  live trip = passenger.trip
-  live start = eye_level(@trip.from) + nudge.y
-  live tip = eye_level(@trip.to)
-  live back = if @trip.to > @trip.from { 10 } else { -10 }
-
-  fn grab(event: PointerEvent, grip: Grip, floor: Floor) {
-    if event.button == 0 {
-      pointer.grab(passenger.guest, grip, Cell { tick: @trip.tick, floor })
-    }
-  }
-
-  <g
-    class="token guest-{passenger.guest.name}"
-    transform="translate({tick_x(@trip.tick) + nudge.x} 0)"
-  >
-    <line y1={@start} y2={@tip + @back}/>
-    <g class="grip" on.pointerdown={grab(event, :arrow(@trip), @trip.to)}>
-      <circle class="reach" cy={@tip + @back / 2} r="9"/>
-      <path d="M 0 {@tip} l 5.5 {@back} h -11 Z"/>
+view Token(passenger: Passenger, arrow: Arrow, aimed: Handle?, ...g) {
+  <g class="token guest-{passenger.guest.name}" transform="translate({arrow.x} 0)" ...>
+    <line y1={arrow.start} y2={arrow.tip + arrow.back}/>
+    <g class="grip" class.aimed={aimed == Handle { passenger, part: :arrowhead }}>
+      <circle class="reach" cy={arrow.tip + arrow.back / 2} r="9"/>
+      <path d="M 0 {arrow.tip} l {arrowhead_width / 2.0} {arrow.back} h {-arrowhead_width} Z"/>
     </g>
-    <g class="grip" on.pointerdown={grab(event, :body(@trip), @trip.from)}>
-      <Badge guest={passenger.guest} y={@start}/>
+    <g class="grip" class.aimed={aimed == Handle { passenger, part: :badge }}>
+      <Badge guest={passenger.guest} y={arrow.start}/>
     </g>
   </g>
 }
 
 view Badge(guest: Guest, y: Int) {
-  <circle class="body" cy={y} r="10"/>
+  <circle class="body" cy={y} r={handles.badge_radius} stroke-width={handles.badge_outline}/>
   <text y={y + 4}>{guest.initial()}</text>
 }
 

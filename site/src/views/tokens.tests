@@ -334,15 +334,16 @@ fn Shape.covers(self, x: F64, y: F64, margin: F64) -> Bool {
   from_tip < @box.height + margin and across < from_tip / @box.height * @box.width / 2.0 + margin
 }
 
-// The shape that shows at a point, or else the only one that's very near. It's none on an edge.
+// The shape that shows at a point, or else an arrowhead that's very near, and clearly the nearest.
+// It's none on an edge, or on a badge's outline, which its box leaves out.
 fn plainly_meant(shapes: [Shape], x: F64, y: F64) -> Shape? {
   if shapes.last_where(shape => shape.covers(x, y, 1.0)) is some(top) {
     return if top.covers(x, y, -0.5) { top } else { none }
   }
 
-  [near] = shapes.filter(shape => shape.covers(x, y, 3.0)) else return none
+  [near] = shapes.filter(shape => shape.covers(x, y, 4.5)) else return none
   is_in_reach = (x - middle(near.box).0).abs() + (y - middle(near.box).1).abs() < 8.0
-  if is_in_reach and not near.is_badge { near } else { none }
+  if is_in_reach and not near.is_badge and near.covers(x, y, 3.0) { near } else { none }
 }
 
 test "in any crowd, a drag moves the badge or arrowhead that shows under it, and nothing else" {
@@ -367,6 +368,13 @@ test "in any crowd, a drag moves the badge or arrowhead that shows under it, and
     presses += 1
 
     floor = if is_badge { held.from } else { held.to }
+    if hand == :mouse {
+      tab.point_at(css("#timeline svg"), x, y)
+      part = if is_badge { ".body" } else { "path" }
+      expect tab.count(css(".aimed")) == 1
+        and tab.count(css(".guest-{guest.name} .aimed {part}")) == 1
+    }
+
     drag(tab, hand, (x, y), (x, y + y_of(6) - y_of(floor)))
     var expected = copy before
     (from, to) = if is_badge { (6, held.to) } else { (held.from, 6) }
