@@ -142,3 +142,28 @@ test "an arrow key that's pressed with another key leaves the trip alone" {
   tab.press_in("Bea's floor", each("shift+down", "ctrl+down", "meta+down", "alt+down"))
   expect staged(tab)[0] == "Bea 0: 4 to 5"
 }
+
+fn type_digits(tab: BrowserTab, field: Str, digits: Str) {
+  for digit in digits.chars { tab.press_in(field, "{digit}") }
+}
+
+test "typing a tick or a floor gives that number" {
+  tab = open_tab("/")
+  type_digits(tab, "Cal's tick", "1")
+  type_digits(tab, "Bea's tick", "11")
+  expect staged(tab)[..2] == ["Bea 11: 1 to 5", "Cal 1: 7 to 2"]
+
+  for (digits, called) in [("10", 10), ("1", 1), ("1", 1), ("35", 5), ("12", 2)] {
+    wait(2s)
+    type_digits(tab, "Bea's tick", digits)
+    expect staged(tab)[0] == "Bea {called}: 1 to 5"
+  }
+
+  for (digits, journey) in [("34", "4 to 5"), ("9", "4 to 5"), ("5", "5 to 4")] {
+    type_digits(tab, "Bea's floor", digits)
+    expect staged(tab)[0] == "Bea 2: {journey}"
+  }
+
+  tab.press("e")
+  expect tab.is_visible("Replay")
+}
