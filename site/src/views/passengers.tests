@@ -1,3 +1,4 @@
+import random
 import test_tabs { BrowserTab, css, open_tab, wait }
 import ../helpers { hotel_opening, staged, tick }
 
@@ -166,4 +167,33 @@ test "typing a tick or a floor gives that number" {
 
   tab.press("e")
   expect tab.is_visible("Replay")
+}
+
+test "a digit sets its field, whatever that held and whatever was typed before" {
+  set_time_limit(120s)
+  var rng = random.new(each(0..4))
+  tab = open_tab("/")
+  fields: List<Text> = ["Bea's tick", "Cal's tick", "Bea's floor", "Bea's destination"]
+  var expected: List<Int> = [0, 2, 1, 5]
+  var field = 0, follows_one = false
+  for _ in 0..60 {
+    // Most digits go in the same field as the last, and half are the two that can pair up.
+    if rng.below(4) == 0 {
+      (field, follows_one) = ((field + 1 + rng.below(3)) % 4, false)
+    }
+
+    pause = [0ms, 0ms, 900ms, 1100ms][rng.below(4)]
+    digit = rng.below(if rng.below(2) == 0 { 2 } else { 10 })
+    wait(pause)
+    type_digits(tab, fields[field], "{digit}")
+
+    if field < 2 {
+      expected[field] = if follows_one and pause < 1s and digit <= 1 { 10 + digit } else { digit }
+    } else if 1 <= digit <= 7 {
+      if expected[5 - field] == digit { expected.swap(2, 3) } else { expected[field] = digit }
+    }
+
+    follows_one = digit == 1
+    expect fields.map(name => tab.value(name)) == expected.map(number => "{number}")
+  }
 }
