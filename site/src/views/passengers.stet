@@ -8,6 +8,9 @@ import ../state/desk
 import ../state/playback
 import ../state/staging
 
+// How soon after a 1 the second digit of 10 or 11 has to come.
+const pairing_ms = 1000.0
+
 pub view Passengers() {
   <section class="panel" aria-label="Passengers">
     <header>
@@ -103,9 +106,32 @@ view Ticket(passenger: Passenger, journey: Journey) {
 }
 
 view Picker(caption: Str, name: Str, low: Int, high: Int, chosen: Int, on.pick: Int, ...select) {
+  // When the last key here was pressed, if it was a 1.
+  var one_typed_at: F64? = none
+
+  // Takes a digit from the browser, which would look for the next number that begins with it.
+  fn take_digit(key: KeyEvent) {
+    // Some keyboards need Shift for a digit.
+    if key.key == "Shift" { return }
+    follows_one = @one_typed_at.take() is some(then) and key.time_stamp - then <= pairing_ms
+    if key.ctrl or key.alt or key.meta { return }
+    digit = key.key.to_int() else return
+    key.prevent_default()
+    if digit == 1 { @one_typed_at = key.time_stamp }
+    number = if follows_one and 10 + digit <= high { 10 + digit } else { digit }
+    if low <= number <= high { on.pick(number) }
+  }
+
   <label>
     {caption}
-    <select aria-label={name} value={chosen} on.change={on.pick(value)} ...>
+    <select
+      aria-label={name}
+      value={chosen}
+      on.change={on.pick(value)}
+      on.keydown={take_digit(event)}
+      on.blur={@one_typed_at = none}
+      ...
+    >
       for number in low..=high {
         <option value="{number}">"{number}"</option>
       }

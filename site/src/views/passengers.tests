@@ -197,3 +197,11 @@ test "a digit sets its field, whatever that held and whatever was typed before" 
     expect fields.map(name => tab.value(name)) == expected.map(number => "{number}")
   }
 }
+
+test "any key but Shift keeps a 1 and a 0 apart, and a browser's shortcut isn't a digit" {
+  tab = open_tab("/")
+  (between, called) = each(("shift", "10"), ("down", "0"), ("tab shift+tab", "0"), ("alt+1", "0"))
+  tab.focus("Cal's tick")
+  for key in "1 {between} 0".split(' ') { tab.press(key) }
+  expect tab.value("Cal's tick") == called
+}
