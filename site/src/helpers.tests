@@ -102,6 +102,11 @@ pub fn solve_hotel(tab: BrowserTab) {
   tab.click("Submit theory")
 }
 
+// Whether the whole of a box is in a window of this size.
+pub fn is_on_screen(box: BoundingBox, width: Int, height: Int) -> Bool {
+  0.0 <= box.x <= F64(width) - box.width and 0.0 <= box.y <= F64(height) - box.height
+}
+
 // Saves a dossier in which the player has chosen a theory's cards, and opens its case.
 pub fn open_with_theory(number: Int, theory: Policy, trips: [Trip] = []) -> BrowserTab {
   cards = Question.all.map(question => theory.card(question))

@@ -1,6 +1,8 @@
 import json
 import test_tabs { BrowserTab, css, open_tab, wait }
-import ../helpers { choose, hotel_opening, solve_hotel, staged, stars, suspects, tick }
+import ../helpers {
+  choose, hotel_opening, is_on_screen, solve_hotel, staged, stars, suspects, tick,
+}
 import ../rules/cases
 import ../rules/dossier { Dossier }
 import ../rules/policy { Policy }
@@ -39,6 +41,21 @@ test "every story can be solved with the cards on the page, and leads to the nex
 
   expect tab.count(css("nav a.solved")) == 8 and tab.count(css("dialog")) == 0
   expect suspects(tab) == "1,536 of 1,536 policies fit what you've seen"
+}
+
+test "Next building shows the next building, with the focus on its name" {
+  (width, height) = each((390, 760), (1280, 800))
+  tab = open_tab("/")
+  tab.resize(width, height)
+  solve_hotel(tab)
+  if width == 390 { tab.click("Next building") } else { tab.press_in("Next building", "enter") }
+  wait(1s)
+
+  shown = tab.bounding_boxes(css("h1, hgroup p, .tower"))
+  expect shown.size == 4 and shown.all(box => is_on_screen(box, width, height))
+  expect tab.is_focused(css("h1", text: "Pell & Daughters"))
+  tab.press("r")
+  expect tab.is_visible("Pause")
 }
 
 test "a building's button shows the stars that were won there" {
