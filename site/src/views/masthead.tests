@@ -58,6 +58,38 @@ test "Next building shows the next building, with the focus on its name" {
   expect tab.is_visible("Pause")
 }
 
+// The stories that are solved once the dialog is open, and where it then leads from the first. The
+// last is for another tab's having started that one over.
+table onward(solved: Str) -> (Str, Str) {
+  "1"        => ("Next building", "Pell & Daughters")
+  "12345678" => ("Try a random tower", "Tower ")
+  else       => ("Next building", "The Marlowe Hotel")
+}
+
+test "every way on from Declassified ends at the top of the page, on the building's name" {
+  set_time_limit(120s)
+  (width, height) = each((390, 760), (844, 390), (1280, 800))
+  (solved, by_key) = (each("1", "12345678", "2345678"), each(false, true))
+  tab = open_tab("/")
+  tab.resize(width, height)
+  top = tab.bounding_box(css(".brand")).y
+  solve_hotel(tab)
+  dossiers = Map.of(cases.stories, story => {
+    (
+      Int(story.number),
+      Dossier { staged: story.opening, is_solved: solved.contains("{story.number}") },
+    )
+  })
+
+  tab.store(:local, "dossiers", json.encode(dossiers))
+
+  (control, name) = onward(solved)
+  if by_key { tab.press_in(control, "enter") } else { tab.click(control) }
+  wait(1s)
+  expect tab.count(css("dialog")) == 0 and tab.has_text(css("h1"), name)
+  expect tab.bounding_box(css(".brand")).y == top and tab.is_focused(css("h1"))
+}
+
 test "a building's button shows the stars that were won there" {
   tab = open_tab("/")
   dossier = Dossier { staged: cases.stories[2].opening, rejected: [Policy {}], is_solved: true }
