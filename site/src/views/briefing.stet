@@ -4,11 +4,21 @@ import ../state/desk
 pub view Briefing() {
   <header>
     <hgroup>
-      <h1>{desk.case.name}</h1>
+      <h1 id="building" tabindex="-1">{desk.case.name}</h1>
       <p>"“{desk.case.complaint}”"</p>
     </hgroup>
     <Suspects/>
   </header>
+}
+
+// Takes the page to its top, with the focus on the building's name.
+pub action bring_into_view() {
+  restart if running
+
+  // As a dialog goes, the page is put back where it was.
+  await next_draw()
+  Window.focus("building")
+  Window.scroll("html", 0, 0)
 }
 
 view Suspects() {

@@ -34,8 +34,7 @@ pub data Handle { passenger: Passenger, part: Part }
 
 // The handle that shows at a point, or else the nearest. Later passengers are drawn on top.
 pub fn nearest(schedule: Schedule, x: F64, y: F64) -> Handle? {
-  from_top = schedule.passengers
-    .reversed()
+  from_top = schedule.passengers.reversed()
     .flat_map(passenger => Part.all.map(part => Handle { passenger, part }))
   from_top.min_by(handle => distance(arrow_of(schedule, handle.passenger), handle.part, x, y))
 }

@@ -1,5 +1,6 @@
 // Sends the theory to the inspector, and shows what comes back.
 import icons { Icon }
+import router
 import widgets/dialog
 import ../rules/building
 import ../rules/narration
@@ -8,6 +9,7 @@ import ../rules/verdict { Counterexample }
 import ../state/desk
 import ../state/playback
 import ../state/staging
+import ./briefing
 import ./legend { Legend }
 import ./sketch { Sketch }
 import ./stage
@@ -53,7 +55,13 @@ pub view Submit() {
   }
   match @reply {
     none => {}
-    some(:solved) => <Solved on.close={dismiss()}/>
+    some(:solved) => <Solved
+      on.close={dismiss()}
+      on.leave={
+        @reply = none
+        briefing.bring_into_view()
+      }
+    />
     some(:rejected(theory, shown)) => <Rejected
       theory={theory}
       shown={shown}
@@ -123,7 +131,15 @@ view Rejected(theory: Policy, shown: Counterexample, on.close, on.watch) {
   </dialog.Dialog>
 }
 
-view Solved(on.close) {
+view Solved(on.close, on.leave) {
+  fn follow(click: PointerEvent, number: Int) {
+    // With these a link opens somewhere else, and this page stays as it is.
+    if click.ctrl or click.meta or click.shift or click.alt { return }
+    click.prevent_default()
+    router.push("?case={number}")
+    on.leave()
+  }
+
   <dialog.Dialog class="reply" aria-label="Solved" on.close={on.close()}>
     <h2 class="stamp solved">"Declassified"</h2>
     <p class="score"><Stars count={desk.dossier.stars()}/></p>
@@ -145,9 +161,18 @@ view Solved(on.close) {
     <footer>
       <button on.click={on.close()}>"Stay here"</button>
       if desk.next_story is some(number) {
-        <a class="button primary" href="?case={number}" autofocus>"Next building"</a>
+        <a class="button primary" href="?case={number}" autofocus on.click={follow(event, number)}>
+          "Next building"
+        </a>
       } else {
-        <button class="primary" autofocus on.click={desk.open_random_tower()}>
+        <button
+          class="primary"
+          autofocus
+          on.click={
+            desk.open_random_tower()
+            on.leave()
+          }
+        >
           "Try a random tower"
         </button>
       }
