@@ -1,5 +1,9 @@
+import json
 import test_tabs { BrowserTab, css, open_tab, wait }
-import ../helpers { suspects }
+import ../helpers { staged, suspects }
+import ../rules/dossier { Dossier }
+import ../rules/policy { Policy, Question }
+import ../rules/schedule { Schedule, trip }
 
 with test_tabs
 
@@ -43,5 +47,52 @@ test "two replays that end at the same instant are both kept" {
     expect suspects(hotel) == "2 of 8 policies fit what you've seen"
     expect suspects(shop) == "6 of 8 policies fit what you've seen"
     for tab in [hotel, shop] { tab.reload() }
+  }
+}
+
+// The presses that make each kind of save.
+const saving_steps: List<List<Text>> = [
+  ["Add a passenger"],
+  ["Skip to the end"],
+  ["Own turf"],
+  ["Submit theory", "Back to my theory"],
+  ["Suggest an experiment"],
+  ["Cross out cards"],
+  ["Start this case over", "Start over"],
+]
+
+fn work_shown(tab: BrowserTab) -> List<Text> {
+  staged(tab) + tab.texts(css(".yield, .slot b, .crossed b, .price"))
+}
+
+test "whatever three tabs save at the same instant, each building keeps its own work" {
+  set_time_limit(120s)
+  (first_kind, numbers) = (each(0..saving_steps.size), [8, 1234, 2000])
+  under_way = Dossier {
+    staged: Schedule.of([trip(0, 3, 7)]),
+    cards: Question.all.map(question => Policy {}.card(question)),
+    experiments: [Schedule.of([trip(0, 2, 1)])],
+  }
+
+  tabs = numbers.map(number => {
+    tab = open_tab("/?case={number}", browser: "{number}")
+    tab.store(:local, "dossiers", json.encode(Map.of(numbers, it => (it, under_way))))
+    tab
+  })
+
+  var expected = List<List<Text>>()
+  at_the_same_instant(tabs, () => {
+    for i, tab in tabs {
+      before = work_shown(tab)
+      for step in saving_steps[(first_kind + i) % saving_steps.size] { tab.click(step) }
+      expect work_shown(tab) != before
+      expected.push(work_shown(tab))
+    }
+  })
+
+  expect tabs.map(tab => work_shown(tab)) == expected
+  for i, number in numbers {
+    tabs[0].visit("/?case={number}")
+    expect work_shown(tabs[0]) == expected[i]
   }
 }
