@@ -107,13 +107,22 @@ pub fn is_on_screen(box: BoundingBox, width: Int, height: Int) -> Bool {
   0.0 <= box.x <= F64(width) - box.width and 0.0 <= box.y <= F64(height) - box.height
 }
 
+// Saves a building's dossier, as another tab would.
+pub fn store_dossier(tab: BrowserTab, number: Int, dossier: Dossier, is_heard: Bool = true) {
+  tab.store(:local, "dossier/{number}", json.encode(dossier), is_heard: is_heard)
+}
+
+pub fn stored_dossier(tab: BrowserTab, number: Int) -> Dossier? {
+  json.try_decode<Dossier>(try tab.stored(:local, "dossier/{number}"))
+}
+
 // Saves a dossier in which the player has chosen a theory's cards, and opens its case.
 pub fn open_with_theory(number: Int, theory: Policy, trips: [Trip] = []) -> BrowserTab {
   cards = Question.all.map(question => theory.card(question))
   dossier = Dossier { staged: Schedule.of(trips), cards }
   tab = open_tab("/?case={number}")
   tab.set_reduced_motion(true)
-  tab.store(:local, "dossiers", json.encode(Map.of([number], it => (it, dossier))))
+  store_dossier(tab, number, dossier)
   tab.reload()
   tab
 }

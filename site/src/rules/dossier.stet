@@ -26,7 +26,7 @@ pub data Dossier {
   crossed_out: List<Question> = [],
 }
 
-pub Dossier is Json
+pub Dossier is Json { is_saved = true }
 
 pub fn Dossier.card(self, question: Question) -> Card? {
   @cards.first_where(card => card.question() == question)

@@ -1,6 +1,5 @@
 // The case that's open, the player's dossier on it, and what follows from those.
 import router
-import storage
 import ../rules/building
 import ../rules/cases { CaseNumber }
 import ../rules/dossier { Dossier }
@@ -10,12 +9,13 @@ import ../rules/narration
 import ../rules/policy { Card, Policy, Question }
 import ../rules/schedule { Schedule }
 import ../rules/verdict { Verdict }
+import ./archive { archive }
 import ./staging
 
-live saved =
-  storage.slot("dossiers", Map<Int, Dossier>(), on.outside_change: staging.follow_other_tab())
+live saved = archive(on.outside_change: staging.follow_other_tab())
 
-pub live is_save_unreadable = @saved.is_unreadable
+pub live is_shared_save_unreadable = @saved.is_shared_save_unreadable
+pub live is_own_save_unreadable = @saved.is_unreadable(@case.number)
 
 // The address names the case, as in ?case=3, so that Back works and a tower can be shared.
 live asked_for = router.query("case")
@@ -23,7 +23,7 @@ live found = CaseNumber.of(@asked_for?.to_int() else 0)
 pub live is_lost = @asked_for is not none and @found is none
 
 pub live case = cases.numbered(@found else 1)
-pub live dossier = @saved.value.get(@case.number) else Dossier { staged: @case.opening }
+pub live dossier = @saved.get(@case.number) else Dossier { staged: @case.opening }
 pub live staged = @dossier.staged
 pub live real_replay = building.replay(@case.real, @staged)
 
@@ -49,7 +49,7 @@ task start_afresh {
 }
 
 pub fn stars_won(number: Int) -> Int? {
-  kept = try @saved.value.get(number)
+  kept = try @saved.get(number)
   if kept.is_solved { kept.stars() } else { none }
 }
 
@@ -111,6 +111,5 @@ pub fn crossing(card: Card) -> Size? {
 
 // Changes the open case's dossier, and saves it.
 pub fn change<R: Owned>(make_change: pure fn(edit Dossier) -> R) -> R {
-  (number, fresh) = (@case.number, Dossier { staged: @case.opening })
-  @saved.change(all => make_change(edit all.get_or_insert(number, fresh)))
+  @saved.change(@case.number, Dossier { staged: @case.opening }, make_change)
 }

@@ -1,6 +1,6 @@
 import json
 import test_tabs { BrowserTab, css, open_tab, wait }
-import ../helpers { staged, suspects }
+import ../helpers { hotel_opening, staged, stars, store_dossier, stored_dossier, suspects }
 import ../rules/dossier { Dossier }
 import ../rules/policy { Policy, Question }
 import ../rules/schedule { Schedule, trip }
@@ -54,15 +54,17 @@ test "two replays that end at the same instant are both kept" {
 const saving_steps: List<List<Text>> = [
   ["Add a passenger"],
   ["Skip to the end"],
-  ["Own turf"],
+  ["The lobby"],
   ["Submit theory", "Back to my theory"],
-  ["Suggest an experiment"],
+  [css(".slot small", text: "Direction"), "Suggest an experiment"],
   ["Cross out cards"],
   ["Start this case over", "Start over"],
 ]
 
+// It leaves "Waiting" open, whose cards the notebook has something to say about.
 fn work_shown(tab: BrowserTab) -> List<Text> {
-  staged(tab) + tab.texts(css(".yield, .slot b, .crossed b, .price"))
+  tab.click(css(".slot small", text: "Waiting"))
+  staged(tab) + tab.texts(css(".yield, .slot b, .crossed b")) + [stars(tab)]
 }
 
 test "whatever three tabs save at the same instant, each building keeps its own work" {
@@ -95,4 +97,89 @@ test "whatever three tabs save at the same instant, each building keeps its own 
     tabs[0].visit("/?case={number}")
     expect work_shown(tabs[0]) == expected[i]
   }
+}
+
+// The page wrote this when it still saved every building under one key.
+const shared_save = `
+  [[1,{"staged":{"passengers":[{"guest":"bea","trip":{"tick":0,"from":4,"to":3}}]},
+  "cards":[{"parking":"middle"},{"favorite":"jade"}],
+  "experiments":[{"passengers":[{"guest":"bea","trip":{"tick":0,"from":4,"to":3}}]}],
+  "rejected":[{"dispatch":"closest","favorite":"amber","momentum":"turns","priority":"nearest",
+    "stop_tie":"higher","on_the_way":"anyone","parking":"middle"}],
+  "is_solved":true,"help_taken":[],"crossed_out":[]}],
+  [2,{"staged":{"passengers":[{"guest":"bea","trip":{"tick":0,"from":1,"to":4}},
+    {"guest":"cal","trip":{"tick":1,"from":7,"to":3}}]},"cards":[],
+  "experiments":[{"passengers":[{"guest":"bea","trip":{"tick":0,"from":1,"to":4}},
+    {"guest":"cal","trip":{"tick":1,"from":7,"to":3}}]}],
+  "rejected":[],"is_solved":false,"help_taken":[],"crossed_out":[]}]]
+  `
+
+test "an earlier page's save is all there, and a building that's started over stays so" {
+  (hotel, shop) = (open_tab("/"), open_tab("/?case=2"))
+  hotel.store(:local, "dossiers", shared_save)
+  for tab in [hotel, shop] { tab.reload() }
+  expect shop.count(css(".yield")) == 1 and suspects(shop) == "6 of 8 policies fit what you've seen"
+  solved = hotel.screen()
+
+  for step in ["Start this case over", "Start over"] { shop.click(step) }
+  for tab in [hotel, shop] { tab.reload() }
+  expect shop.count(css(".yield")) == 0 and hotel.screen() == solved
+  expect hotel.is_visible("Read the policy") and stars(hotel) == "2 of 3 stars"
+  expect hotel.count(css(".yield")) == 1 and staged(hotel) == ["Bea 0: 4 to 3"]
+}
+
+test "a change builds on an earlier page's newest save, even if this tab hasn't heard of it" {
+  tab = open_tab("/?case=2")
+  tab.store(:local, "dossiers", shared_save, is_heard: false)
+  tab.click("Own turf")
+  tab.reload()
+  expect tab.count(css(".yield")) == 1 and tab.texts(css(".slot b"))[0] == "Own turf"
+}
+
+test "a damaged building is reported and kept aside, and costs no other its work" {
+  text = each("", "null", `{"staged":{"passengers":[{"guest":"bea","trip":{"tick":12}}]}}`)
+  tab = open_tab("/?case=2")
+  tab.store(:local, "dossiers", shared_save)
+  tab.store(:local, "dossier/2", text)
+  tab.reload()
+  expect tab.has_text(css(".alert"), "so this building starts afresh")
+  expect tab.count(css(".yield")) == 0 and tab.count(css("nav a.solved")) == 1
+
+  tab.click("Add a passenger")
+  tab.reload()
+  expect tab.count(css(".alert")) == 0 and staged(tab).size == 3
+  expect tab.stored(:local, "dossier/2.unread") == text
+}
+
+const not_saved = "Your changes couldn't be saved on this device."
+
+test "work that couldn't be saved outlasts a move to another building, and is saved later" {
+  tab = open_tab("/")
+  tab.set_storage_full(true)
+  for step in ["Remove Bea", "Pell & Daughters", "The Marlowe Hotel", "Try again"] {
+    tab.click(step)
+  }
+
+  wait(1m)
+  expect staged(tab) == hotel_opening[1..] and tab.is_visible(not_saved)
+
+  tab.click("Pell & Daughters")
+  tab.set_storage_full(false)
+  tab.click(each("Own turf", "Try again"))
+  wait(1s)
+  expect not tab.is_visible(not_saved)
+  tab.visit("/")
+  expect staged(tab) == hotel_opening[1..]
+}
+
+test "work that couldn't be saved never replaces what another tab has saved since" {
+  tab = open_tab("/")
+  tab.set_storage_full(true)
+  for step in ["Remove Bea", "Pell & Daughters"] { tab.click(step) }
+  tab.set_storage_full(false)
+  theirs = Dossier { staged: Schedule(), is_solved: true }
+  store_dossier(tab, 1, theirs, is_heard: each(true, false))
+  tab.click("Own turf")
+  expect stored_dossier(tab, 1) == theirs and tab.is_visible(not_saved)
+  expect stored_dossier(tab, 2)?.cards == [:dispatch(:zones)]
 }

@@ -1,5 +1,5 @@
-import json
 import test_tabs { open_tab, wait }
+import ../helpers { store_dossier, stored_dossier }
 import ../rules/cases
 import ../rules/dossier { Dossier }
 import ../rules/schedule { Schedule, trip }
@@ -15,12 +15,11 @@ test "however a replay reaches its end, it's added to whatever another tab has j
     Dossier { staged: Schedule(), cards: [:parking(:ends)], experiments: [other], is_solved: true },
   )
 
-  tab.store(:local, "dossiers", json.encode(Map.of([1], it => (it, theirs))), is_heard: false)
+  store_dossier(tab, 1, theirs, is_heard: false)
   control = each("Run", "Forward one tick", "Skip to the end", "Tick")
   if control == "Tick" { tab.type(control, "18") } else { tab.click(control) }
   wait(1s)
 
-  saved = json.decode<Map<Int, Dossier>>(tab.stored(:local, "dossiers") else "")
-  expect saved.get(1)
+  expect stored_dossier(tab, 1)
     == Dossier { ..theirs, experiments: theirs.experiments + [cases.stories[0].opening] }
 }

@@ -1,7 +1,5 @@
-import json
 import test_tabs { css, open_tab }
-import ../helpers { choose }
-import ../rules/dossier { Dossier }
+import ../helpers { choose, stored_dossier }
 import ../rules/policy { Card, Question, cards_for }
 
 with test_tabs
@@ -64,7 +62,6 @@ test "each card plays the habit that its words describe" {
     (slot, title, words) = words_of(card)
     choose(tab, slot, title)
     expect tab.texts(css(".habit[aria-pressed=true] > span")) == [words]
-    saved = json.decode<Map<Int, Dossier>>(tab.stored(:local, "dossiers") else "")
-    expect saved.get(8)?.card(card.question()) == card
+    expect stored_dossier(tab, 8)?.card(card.question()) == card
   }
 }

@@ -1,7 +1,6 @@
-import json
 import test_tabs { BrowserTab, css, open_tab, wait }
 import ../helpers {
-  choose, hotel_opening, is_on_screen, solve_hotel, staged, stars, suspects, tick,
+  choose, hotel_opening, is_on_screen, solve_hotel, staged, stars, suspects, tick, store_dossier,
 }
 import ../rules/cases
 import ../rules/dossier { Dossier }
@@ -74,14 +73,10 @@ test "every way on from Declassified ends at the top of the page, on the buildin
   tab.resize(width, height)
   top = tab.bounding_box(css(".brand")).y
   solve_hotel(tab)
-  dossiers = Map.of(cases.stories, story => {
-    (
-      Int(story.number),
-      Dossier { staged: story.opening, is_solved: solved.contains("{story.number}") },
-    )
-  })
-
-  tab.store(:local, "dossiers", json.encode(dossiers))
+  for story in cases.stories {
+    is_solved = solved.contains("{story.number}")
+    store_dossier(tab, story.number, Dossier { staged: story.opening, is_solved })
+  }
 
   (control, name) = onward(solved)
   if by_key { tab.press_in(control, "enter") } else { tab.click(control) }
@@ -93,7 +88,7 @@ test "every way on from Declassified ends at the top of the page, on the buildin
 test "a building's button shows the stars that were won there" {
   tab = open_tab("/")
   dossier = Dossier { staged: cases.stories[2].opening, rejected: [Policy {}], is_solved: true }
-  tab.store(:local, "dossiers", json.encode(Map.of([3], number => (number, dossier))))
+  store_dossier(tab, 3, dossier)
   tab.reload()
   expect tab.attribute(css("nav a.solved"), "aria-label")
     == "St. Odile's Infirmary, solved with 2 of 3 stars"
@@ -227,4 +222,5 @@ test "a save is either shown, or reported and then kept aside" {
 
   tab.click("Add a passenger")
   expect tab.stored(:local, "dossiers.unread") == if is_shown { none } else { some(text) }
+  expect tab.count(css(".alert")) == 0
 }

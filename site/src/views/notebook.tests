@@ -1,8 +1,7 @@
-import json
 import test_tabs { BrowserTab, css, open_tab, wait }
 import ../helpers {
   choose, hotel_opening, marked_ticks, open_long_replay, open_with_theory, stage_one, staged,
-  suspects, tick, traced_floors,
+  suspects, tick, traced_floors, store_dossier,
 }
 import ../rules/cases
 import ../rules/dossier { Dossier }
@@ -74,7 +73,7 @@ test "the schedule that was watched is kept, even if another tab has just staged
   tab = open_tab("/")
   tab.click("Run")
   theirs = Dossier { staged: Schedule.of([trip(0, 4, 1)]) }
-  tab.store(:local, "dossiers", json.encode(Map.of([1], it => (it, theirs))), is_heard: false)
+  store_dossier(tab, 1, theirs, is_heard: false)
   wait(10s)
   expect staged(tab) == ["Bea 0: 4 to 1"]
     and suspects(tab) == "2 of 8 policies fit what you've seen"

@@ -1,6 +1,8 @@
-import json
 import test_tabs { BrowserTab, css, open_tab, wait }
-import ../helpers { choose, hotel_opening, solve_hotel, staged, stars, suspects, tick, watch_one }
+import ../helpers {
+  choose, hotel_opening, solve_hotel, staged, stars, suspects, tick, watch_one, store_dossier,
+  stored_dossier,
+}
 import ../rules/dossier { Dossier }
 import ../rules/policy { Question }
 import ../rules/schedule { Schedule, trip }
@@ -252,13 +254,12 @@ test "a press goes by the newest save, which this tab may not have heard of" {
   )
 
   tab = open_tab("/")
-  tab.store(:local, "dossiers", json.encode(Map.of([1], it => (it, ours))))
+  store_dossier(tab, 1, ours)
   open_question(tab, "Waiting")
-  newest = json.encode(Map.of([1], it => (it, theirs)))
-  tab.store(:local, "dossiers", newest, is_heard: false)
+  store_dossier(tab, 1, theirs, is_heard: false)
   expect has_price(tab, button)
   tab.click(button)
-  expect tab.stored(:local, "dossiers") == newest and not has_price(tab, button)
+  expect stored_dossier(tab, 1) == theirs and not has_price(tab, button)
 }
 
 test "help adds to the cost of a rejection, and on the last star it's free but still named" {

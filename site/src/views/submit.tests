@@ -1,8 +1,8 @@
-import json
 import test_tabs { BrowserTab, css, open_tab, wait }
 import ../helpers {
   choose, hotel_opening, open_with_theory, picture, solve_hotel, staged, stars, tick, tower,
-  traced_floors, traced_points, marked_ticks, stage_one, suspects, watch_one,
+  traced_floors, traced_points, marked_ticks, stage_one, suspects, watch_one, store_dossier,
+  stored_dossier,
 }
 import ../rules/cases { CaseNumber }
 import ../rules/dossier { Dossier }
@@ -318,16 +318,15 @@ test "whatever another tab saves, and however late, only the rejected theory is 
   submit_wrong_parking(tab)
   shown = rejection_shown(tab)
   theirs = Dossier { staged: cases.stories[0].opening, cards }
-  tab.store(:local, "dossiers", json.encode(Map.of([1], it => (it, theirs))), is_heard: is_heard)
+  store_dossier(tab, 1, theirs, is_heard: is_heard)
   wait(1s)
   if tab.is_enabled("Watch it happen") { tab.click("Watch it happen") }
   wait(10s)
 
-  saved = json.decode<Map<Int, Dossier>>(tab.stored(:local, "dossiers") else "")
   if cards.has(:favorite(:jade)) and cards.has(:parking(:stays)) {
-    expect tick(tab) == "Tick 4" and saved.get(1)?.cards == cards
+    expect tick(tab) == "Tick 4" and stored_dossier(tab, 1)?.cards == cards
   } else {
-    expect tick(tab) == "Tick 0" and saved.get(1) == theirs
+    expect tick(tab) == "Tick 0" and stored_dossier(tab, 1) == theirs
     expect tab.is_disabled("Watch it happen") and tab.is_visible(cards_changed)
     expect rejection_shown(tab) == shown and tab.is_focused("Back to my theory")
   }
@@ -521,7 +520,7 @@ test "the inspector reads the newest notebook, even if this tab hasn't heard of 
     experiments: [Schedule.of([trip(0, 2, 3)]), Schedule.of([trip(0, 4, 7)])],
   }
 
-  tab.store(:local, "dossiers", json.encode(Map.of([1], it => (it, theirs))), is_heard: false)
+  store_dossier(tab, 1, theirs, is_heard: false)
   tab.click("Submit theory")
   expect told(tab) == [already_rules_out(2), "Bea calls at tick 0, from 4 to 7.", amber_goes_at_1]
   expect experiment_count(tab) == 2
