@@ -1,7 +1,7 @@
 import test_tabs { BrowserTab, css, open_tab, wait }
 import ../helpers {
-  choose, hotel_opening, open_with_theory, picture, solve_hotel, staged, stars, tick, tower,
-  traced_floors, traced_points, marked_ticks, stage_one, suspects, watch_one, store_dossier,
+  choose, hotel_opening, is_on_screen, open_with_theory, picture, solve_hotel, staged, stars, tick,
+  tower, traced_floors, traced_points, marked_ticks, stage_one, suspects, watch_one, store_dossier,
   stored_dossier,
 }
 import ../rules/cases { CaseNumber }
@@ -272,6 +272,38 @@ test "long remarks end in view too, even if the towers already were" {
   tab = submit_theory(rejections[each(6, 7)])
   tab.resize(390, 640)
   watch_in_window(tab, 390, 640)
+}
+
+// Whether there are this many matches, and all are whole within the open dialog.
+fn dialog_shows(tab: BrowserTab, selector: Str, count: Int) -> Bool {
+  (frame, parts) = (tab.bounding_box(css("dialog")), tab.bounding_boxes(css(selector)))
+  parts.size == count
+    and parts.all(part => frame.y <= part.y and part.y + part.height <= frame.y + frame.height)
+}
+
+test "held sideways, a phone shows the verdict, and then the towers with all that's said of them" {
+  set_time_limit(120s)
+  (width, height) = each((844, 390), (667, 375))
+  tab = open_tab("/")
+  tab.resize(width, height)
+  watch_one(tab, 4, 3)
+  choose_wrong_favorite(tab)
+  tab.click("Submit theory")
+  wait(1s)
+  expect told(tab)[..2] == [already_rules_out(1), "Bea calls at tick 0, from 4 to 3."]
+  expect dialog_shows(tab, ".stamp, .source, .witnesses li", 3)
+
+  tab.click("Watch it happen")
+  wait(5s)
+  expect tick(tab) == "Tick 1"
+    and tab.has_text(css(".comparison"), "Amber is shut on 2, but your theory has it shut on 3.")
+  parts = tab.bounding_boxes(css("#real > *, #theory > *, .commentary, .comparison"))
+  expect parts.size == 6 and parts.all(part => is_on_screen(part, width, height))
+
+  for step in ["Jade first", "Submit theory"] { tab.click(step) }
+  wait(1s)
+  expect dialog_shows(tab, ".stamp, dialog .stars", 2)
+  expect tab.attribute(css("dialog .stars"), "aria-label") == "2 of 3 stars"
 }
 
 const cards_changed = "Your cards were changed in another tab."
