@@ -246,16 +246,18 @@ test "a rejection's sketch fills the dialog, numbers its floors and ticks, and h
   expect tab.bounding_box(css("dialog .real")).width > 0.7 * tab.bounding_box(css(".finding")).width
 }
 
-// Presses the button, and expects to end with both towers, the tick and the difference in view.
+// Presses the button, and expects to end with both towers, their captions, the tick and the
+// difference in view, and none of them over another.
 fn watch_in_window(tab: BrowserTab, width: Int, height: Int) {
   tab.click("Watch it happen")
   wait(5s)
-  parts = tab.bounding_boxes(css(".tower, .commentary, .comparison"))
-  expect parts.size == 4 and tab.has_text(css(".comparison"), "but your theory has")
-  for shown in parts {
-    expect shown.x >= 0.0 and shown.x + shown.width <= F64(width)
-    expect shown.y >= 0.0 and shown.y + shown.height <= F64(height)
+  parts = tab.bounding_boxes(css("#real > *, #theory > *, .commentary, .comparison"))
+  expect parts.size == 6 and tab.has_text(css(".comparison"), "but your theory has")
+  for i, shown in parts {
+    expect is_on_screen(shown, width, height) and not parts[..i].any(it => it.overlaps(shown))
   }
+
+  expect not tab.overflows_horizontally(css("html"))
 }
 
 test "watching a rejection brings the towers and the remarks into view, even on a phone" {
@@ -293,17 +295,57 @@ test "held sideways, a phone shows the verdict, and then the towers with all tha
   expect told(tab)[..2] == [already_rules_out(1), "Bea calls at tick 0, from 4 to 3."]
   expect dialog_shows(tab, ".stamp, .source, .witnesses li", 3)
 
-  tab.click("Watch it happen")
-  wait(5s)
+  watch_in_window(tab, width, height)
   expect tick(tab) == "Tick 1"
     and tab.has_text(css(".comparison"), "Amber is shut on 2, but your theory has it shut on 3.")
-  parts = tab.bounding_boxes(css("#real > *, #theory > *, .commentary, .comparison"))
-  expect parts.size == 6 and parts.all(part => is_on_screen(part, width, height))
 
   for step in ["Jade first", "Submit theory"] { tab.click(step) }
   wait(1s)
   expect dialog_shows(tab, ".stamp, dialog .stars", 2)
   expect tab.attribute(css("dialog .stars"), "aria-label") == "2 of 3 stars"
+}
+
+// Phones either way up, tablets, and desktop windows that are short.
+const windows: List<(Int, Int)> = [
+  (568, 320), (640, 300), (667, 375), (740, 360), (844, 390), (932, 430), (600, 560), (800, 600),
+  (950, 640), (980, 470), (1280, 400), (1280, 520), (320, 568), (390, 760), (768, 1024),
+]
+
+test "in a window of any shape, the wordiest rejections can be watched whole" {
+  set_time_limit(120s)
+  (width, height) = windows[each(0..windows.size)]
+  tab = submit_theory(rejections[each(5, 6)])
+  tab.resize(width, height)
+  watch_in_window(tab, width, height)
+}
+
+test "every dialog opens at its top, however short the window, and scrolls to its end" {
+  set_time_limit(120s)
+  (width, height) = each((568, 320), (844, 390), (320, 480))
+  (waiting, opener) = each(
+    ("Stays put", "Submit theory"),
+    ("The middle", "Submit theory"),
+    ("The middle", "How to play"),
+    ("The middle", "Start this case over"),
+  )
+
+  tab = open_tab("/")
+  tab.resize(width, height)
+  tab.click("Jade first")
+  choose(tab, "Waiting", waiting)
+
+  // The second time, "Read the policy" may have taken the place of the button that has the focus.
+  tab.focus(opener)
+  for _ in 0..2 {
+    tab.press("enter")
+    wait(1s)
+    expect is_on_screen(tab.bounding_box(css("dialog")), width, height)
+    expect dialog_shows(tab, "dialog h2", 1)
+    tab.scroll_by(css("dialog"), 0.0, 5000.0)
+    wait(1s)
+    expect dialog_shows(tab, "dialog :is(.primary, .danger)", 1)
+    tab.press("escape")
+  }
 }
 
 const cards_changed = "Your cards were changed in another tab."
