@@ -5,7 +5,7 @@
 }
 
 figure { margin: 0; min-width: 0; }
-#real { grid-area: real; }
+#real { grid-area: real; scroll-margin-block: 0.25rem; }
 .chart { grid-area: chart; }
 .controls { grid-area: controls; align-self: start; padding-top: 0.3rem; }
 .remarks { grid-area: remarks; min-height: 2.7rem; }
@@ -70,4 +70,17 @@ figcaption {
   /* There's room for four lines, so that the timeline keeps still as the remarks come and go. */
   .remarks { min-height: 4lh; scroll-margin-bottom: 2lh; }
   figure:not(.chart) { width: 100%; max-width: 244px; justify-self: center; }
+}
+
+/* In a short window, such as a phone held sideways, the towers are no taller than the screen, and
+   what's said of them goes beside them. A tower is 244 wide and 402 high. */
+@media (30rem <= width < 60rem) and (height < 37rem), (60rem <= width < 72rem) and (height < 34rem), (width >= 72rem) and (height < 32rem) {
+  .stage {
+    --tower-width: min(244px, 29vw, (100svh - 2.25rem) * 244 / 402);
+    grid-template: "real theory remarks" 1fr "real theory controls" "chart chart chart" / var(--tower-width) var(--tower-width) minmax(0, 1fr);
+    gap: 0.6rem;
+  }
+
+  .remarks { margin-top: 1.5rem; scroll-margin-bottom: 0; }
+  .controls :global(.transport), .remarks :global(.commentary) { flex-wrap: wrap; row-gap: 0; }
 }

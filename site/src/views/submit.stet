@@ -23,10 +23,16 @@ pub view Submit() {
 
   fn submit() {
     theory = desk.theory else return
-    @reply = match desk.submit(theory) {
-      :accepted => :solved
-      :rejected(shown) => :rejected(theory, shown)
+    match desk.submit(theory) {
+      :accepted => open(:solved)
+      :rejected(shown) => open(:rejected(theory, shown))
     }
+  }
+
+  // The focus starts on a button at the dialog's end, and the browser scrolls down to that.
+  fn open(shown: Reply) {
+    @reply = shown
+    Window.scroll("reply", 0, 0)
   }
 
   // A dialog gives the focus back to the button that opened it, but that may since have been
@@ -47,7 +53,7 @@ pub view Submit() {
     <Stars count={desk.dossier.stars()}/>
   </span>
   if desk.dossier.is_solved {
-    <button id="read-policy" class="small" on.click={@reply = :solved}>"Read the policy"</button>
+    <button id="read-policy" class="small" on.click={open(:solved)}>"Read the policy"</button>
   } else {
     <button id="submit" class="primary small" disabled={desk.theory is none} on.click={submit()}>
       <Icon name={icons.stamp}/>"Submit theory"
@@ -88,7 +94,7 @@ view Rejected(theory: Policy, shown: Counterexample, on.close, on.watch) {
     on.watch()
   }
 
-  <dialog.Dialog class="reply" aria-label="Rejected" on.close={on.close()}>
+  <dialog.Dialog id="reply" class="reply" aria-label="Rejected" on.close={on.close()}>
     <h2 class="stamp rejected">"Rejected"</h2>
     <p class="source">
       if shown.experiment is some(number) {
@@ -140,7 +146,7 @@ view Solved(on.close, on.leave) {
     on.leave()
   }
 
-  <dialog.Dialog class="reply" aria-label="Solved" on.close={on.close()}>
+  <dialog.Dialog id="reply" class="reply" aria-label="Solved" on.close={on.close()}>
     <h2 class="stamp solved">"Declassified"</h2>
     <p class="score"><Stars count={desk.dossier.stars()}/></p>
     <p class="tally">

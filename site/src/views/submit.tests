@@ -307,8 +307,9 @@ test "held sideways, a phone shows the verdict, and then the towers with all tha
 
 // Phones either way up, tablets, and desktop windows that are short.
 const windows: List<(Int, Int)> = [
-  (568, 320), (640, 300), (667, 375), (740, 360), (844, 390), (932, 430), (600, 560), (800, 600),
-  (950, 640), (980, 470), (1280, 400), (1280, 520), (320, 568), (390, 760), (768, 1024),
+  (480, 320), (568, 320), (640, 300), (667, 375), (740, 360), (844, 390), (932, 430), (600, 560),
+  (800, 600), (950, 640), (980, 470), (980, 515), (1280, 400), (1280, 520), (320, 568), (390, 760),
+  (768, 1024),
 ]
 
 test "in a window of any shape, the wordiest rejections can be watched whole" {
