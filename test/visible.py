@@ -3,7 +3,7 @@
 
 The page tests measure where shapes are, but can't see color or opacity. This takes a picture with
 a shape and without it, and counts the pixels that clearly changed. Their clock is simulated too, so
-this times the suggestions.
+this times the suggestions. And their clicks always follow a press, so this tries one that doesn't.
 """
 import functools, http.server, json, os, shutil, signal, subprocess, sys, tempfile, threading, time
 
@@ -133,6 +133,24 @@ def check_speed(tab, url):
         assert seconds < 1, f"the suggestion for question {question} took {seconds:.2f} s"
 
 
+def check_bare_click(tab, url):
+    """Moves on by a click that no press led up to, as a screen reader's may be."""
+    tab.call("Emulation.setDeviceMetricsOverride", width=390, height=760, deviceScaleFactor=1,
+             mobile=False)
+    solved = json.dumps(json.dumps({**DOSSIER, "is_solved": True}))
+    tab.run(f"localStorage['dossier/1'] = {solved}")
+    tab.call("Page.navigate", url=url)
+    tab.on("#read-policy", "focus()")
+    tab.on("#read-policy", "click()")
+    tab.on("dialog a", "click()")
+    tab.on("[aria-current=page][href='?case=2']", "tagName")
+    for _ in range(100):
+        if tab.run("scrollY == 0 && document.activeElement.matches('h1')"):
+            return
+        time.sleep(0.05)
+    sys.exit("a bare click on Next building didn't end at the building's name")
+
+
 def main():
     program = os.environ.get("CHROME_PATH") or os.environ.get("CHROME") or next(
         filter(shutil.which, ("chromium", "chromium-browser", "google-chrome")), None)
@@ -157,6 +175,7 @@ def main():
             tab, url = Tab(browser), f"http://127.0.0.1:{server.server_port}/"
             check(tab, url)
             check_speed(tab, url)
+            check_bare_click(tab, url)
         finally:
             browser.terminate()
             browser.wait()
