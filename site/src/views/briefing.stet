@@ -1,7 +1,23 @@
 // The case's name and complaint, and how far the player has narrowed it down.
 import ../state/desk
 
+var is_wanted = false
+
+// Takes the page to its top, with the focus on the building's name. A task does it, since a handler
+// can't move the focus once its own control has gone.
+pub fn bring_into_view() { @is_wanted = true }
+
 pub view Briefing() {
+  task come_into_view {
+    run while @is_wanted
+
+    // As a dialog goes, the page is put back where it was.
+    await next_draw()
+    Window.focus("building")
+    Window.scroll("html", 0, 0)
+    @is_wanted = false
+  }
+
   <header>
     <hgroup>
       <h1 id="building" tabindex="-1">{desk.case.name}</h1>
@@ -9,16 +25,6 @@ pub view Briefing() {
     </hgroup>
     <Suspects/>
   </header>
-}
-
-// Takes the page to its top, with the focus on the building's name.
-pub action bring_into_view() {
-  restart if running
-
-  // As a dialog goes, the page is put back where it was.
-  await next_draw()
-  Window.focus("building")
-  Window.scroll("html", 0, 0)
 }
 
 view Suspects() {
