@@ -1,5 +1,6 @@
 import test_tabs { css, open_tab, wait }
-import ./helpers { choose, staged, tick, tower }
+import ./helpers { choose, stage_trips, staged, tick, tower }
+import ./rules/schedule { trip }
 import ./state/keys
 
 with test_tabs
@@ -41,6 +42,15 @@ test "a replay stops at its end, and plays the same way again" {
   expect tick(tab) == "Tick 0"
   wait(3100ms)
   expect tick(tab) == "Tick 6" and tower(tab, "#real") == first_time
+}
+
+test "a call in the tick when a car empties comes too soon for it to forget its direction" {
+  (called, amber) = each((3, "Amber rises to 4."), (4, "Amber opens on 2."))
+  tab = open_tab("/?case=4")
+  tab.click("Clear")
+  stage_trips(tab, [trip(0, 2, 3), trip(called, 2, 1), trip(called, 4, 7)])
+  tab.type("Tick", "{called + 1}")
+  expect tab.has_text(css(".commentary"), amber)
 }
 
 test "stepping pauses, and stays within the replay" {

@@ -42,3 +42,14 @@ test "another tab stops the replay and ends Undo only by changing these passenge
   expect (tick(tab) == "Tick 0") == is_changed and tab.is_visible("Pause") != is_changed
   expect tab.is_disabled("Undo") == is_changed and tab.is_disabled("Redo") == is_changed
 }
+
+test "Undo reaches back 100 steps" {
+  set_time_limit(120s)
+  tab = open_tab("/")
+  tab.click("Remove Dot")
+  for step in 0..100 { tab.type("Bea's tick", "{1 + step % 11}") }
+  for _ in 0..99 { tab.click("Undo") }
+  expect staged(tab)[0] == "Bea 1: 1 to 5"
+  tab.click("Undo")
+  expect staged(tab) == hotel_opening[..2] and tab.is_disabled("Undo")
+}
