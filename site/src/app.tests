@@ -1,5 +1,5 @@
 import test_tabs { css, open_tab, wait }
-import ./helpers { choose, stage_trips, staged, tick, tower }
+import ./helpers { choose, open_question, stage_trips, staged, tick, tower }
 import ./rules/schedule { trip }
 import ./state/keys
 
@@ -47,7 +47,6 @@ test "a replay stops at its end, and plays the same way again" {
 test "a call in the tick when a car empties comes too soon for it to forget its direction" {
   (called, amber) = each((3, "Amber rises to 4."), (4, "Amber opens on 2."))
   tab = open_tab("/?case=4")
-  tab.click("Clear")
   stage_trips(tab, [trip(0, 2, 3), trip(called, 2, 1), trip(called, 4, 7)])
   tab.type("Tick", "{called + 1}")
   expect tab.has_text(css(".commentary"), amber)
@@ -227,7 +226,7 @@ test "however a dialog is dismissed, the focus goes to what opened it or to what
   choose(tab, "Waiting", visit.waiting)
   tab.press_in(visit.opener, "enter")
   wait(1s)
-  other.click(css(".slot small", text: "Waiting"))
+  open_question(other, "Waiting")
   for step in visit.meanwhile { other.click(step) }
   wait(1s)
 

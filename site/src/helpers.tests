@@ -57,24 +57,20 @@ pub fn staged(tab: BrowserTab) -> List<Text> {
 
 pub const hotel_opening: List<Text> = ["Bea 0: 1 to 5", "Cal 2: 7 to 2", "Dot 5: 3 to 7"]
 
-// Opens a question's tab, and clicks one of its cards.
-pub fn choose(tab: BrowserTab, question: Str, card: Str) {
+pub fn open_question(tab: BrowserTab, question: Str) {
   tab.click(css(".slot small", text: question))
+}
+
+pub fn choose(tab: BrowserTab, question: Str, card: Str) {
+  open_question(tab, question)
   tab.click(card)
 }
 
-// Stages one passenger at tick 0, in place of everyone else.
-pub fn stage_one(tab: BrowserTab, from: Int, to: Int) {
-  tab.click("Clear")
-  tab.click("Add a passenger")
-  tab.type("Bea's floor", "{from}")
-  tab.type("Bea's destination", "{to}")
-}
-
-// Adds passengers by the form, after those who are there.
+// Stages passengers by the form, in place of everyone else.
 pub fn stage_trips(tab: BrowserTab, trips: [Trip]) {
-  for journey in trips {
-    name = Guest.all[tab.count(css("[aria-label=Passengers] li"))].title
+  if tab.is_enabled("Clear") { tab.click("Clear") }
+  for i, journey in trips {
+    name = Guest.all[i].title
     tab.click("Add a passenger")
     tab.type("{name}'s tick", "{journey.tick}")
     tab.type("{name}'s floor", "{journey.from}")
@@ -82,13 +78,13 @@ pub fn stage_trips(tab: BrowserTab, trips: [Trip]) {
   }
 }
 
-pub fn watch_one(tab: BrowserTab, from: Int, to: Int) {
-  if tab.is_enabled("Clear") { tab.click("Clear") }
-  tab.click("Add a passenger")
-  tab.type("Bea's floor", "{from}")
-  tab.type("Bea's destination", "{to}")
+// Stages passengers and skips to the end, which puts them in the notebook.
+pub fn run_experiment(tab: BrowserTab, trips: [Trip]) {
+  stage_trips(tab, trips)
   tab.click("Skip to the end")
 }
+
+pub fn experiment_count(tab: BrowserTab) -> Int { tab.count(css(".yield")) }
 
 pub fn suspects(tab: BrowserTab) -> Text { tab.texts(css(".suspects p")).join("") }
 

@@ -1,6 +1,9 @@
 import json
 import test_tabs { BrowserTab, css, open_tab, wait }
-import ../helpers { hotel_opening, staged, stars, store_dossier, stored_dossier, suspects }
+import ../helpers {
+  experiment_count, hotel_opening, open_question, staged, stars, store_dossier, stored_dossier,
+  suspects,
+}
 import ../rules/dossier { Dossier }
 import ../rules/policy { Policy, Question }
 import ../rules/schedule { Schedule, trip }
@@ -43,7 +46,7 @@ test "two replays that end at the same instant are both kept" {
   })
 
   for _ in 0..2 {
-    expect hotel.count(css(".yield")) == 1 and shop.count(css(".yield")) == 1
+    expect experiment_count(hotel) == 1 and experiment_count(shop) == 1
     expect suspects(hotel) == "2 of 8 policies fit what you've seen"
     expect suspects(shop) == "6 of 8 policies fit what you've seen"
     for tab in [hotel, shop] { tab.reload() }
@@ -63,7 +66,7 @@ const saving_steps: List<List<Text>> = [
 
 // It leaves "Waiting" open, whose cards the notebook has something to say about.
 fn work_shown(tab: BrowserTab) -> List<Text> {
-  tab.click(css(".slot small", text: "Waiting"))
+  open_question(tab, "Waiting")
   staged(tab) + tab.texts(css(".yield, .slot b, .crossed b")) + [stars(tab)]
 }
 
@@ -118,14 +121,14 @@ test "an earlier page's save is all there, and a building that's started over st
   (hotel, shop) = (open_tab("/"), open_tab("/?case=2"))
   hotel.store(:local, "dossiers", shared_save)
   for tab in [hotel, shop] { tab.reload() }
-  expect shop.count(css(".yield")) == 1 and suspects(shop) == "6 of 8 policies fit what you've seen"
+  expect experiment_count(shop) == 1 and suspects(shop) == "6 of 8 policies fit what you've seen"
   solved = hotel.screen()
 
   for step in ["Start this case over", "Start over"] { shop.click(step) }
   for tab in [hotel, shop] { tab.reload() }
-  expect shop.count(css(".yield")) == 0 and hotel.screen() == solved
+  expect experiment_count(shop) == 0 and hotel.screen() == solved
   expect hotel.is_visible("Read the policy") and stars(hotel) == "2 of 3 stars"
-  expect hotel.count(css(".yield")) == 1 and staged(hotel) == ["Bea 0: 4 to 3"]
+  expect experiment_count(hotel) == 1 and staged(hotel) == ["Bea 0: 4 to 3"]
 }
 
 test "a change builds on an earlier page's newest save, even if this tab hasn't heard of it" {
@@ -133,7 +136,7 @@ test "a change builds on an earlier page's newest save, even if this tab hasn't 
   tab.store(:local, "dossiers", shared_save, is_heard: false)
   tab.click("Own turf")
   tab.reload()
-  expect tab.count(css(".yield")) == 1 and tab.texts(css(".slot b"))[0] == "Own turf"
+  expect experiment_count(tab) == 1 and tab.texts(css(".slot b"))[0] == "Own turf"
 }
 
 test "a damaged building is reported and kept aside, and costs no other its work" {
@@ -143,7 +146,7 @@ test "a damaged building is reported and kept aside, and costs no other its work
   tab.store(:local, "dossier/2", text)
   tab.reload()
   expect tab.has_text(css(".alert"), "so this building starts afresh")
-  expect tab.count(css(".yield")) == 0 and tab.count(css("nav a.solved")) == 1
+  expect experiment_count(tab) == 0 and tab.count(css("nav a.solved")) == 1
 
   tab.click("Add a passenger")
   tab.reload()

@@ -1,5 +1,5 @@
 import test_tabs { css, open_tab }
-import ../helpers { choose, stored_dossier }
+import ../helpers { choose, open_question, stored_dossier }
 import ../rules/policy { Card, Question, cards_for }
 
 with test_tabs
@@ -25,7 +25,7 @@ test "a card takes the place of the last, and a second click puts it back" {
 
 test "a given habit can't be changed" {
   tab = open_tab("/")
-  tab.click(css(".slot small", text: "Next stop"))
+  open_question(tab, "Next stop")
   expect tab.texts(css(".habit[aria-pressed=true] b")) == ["Nearest stop"]
   expect tab.count(css(".habit:disabled")) == 4
 }

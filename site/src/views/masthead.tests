@@ -1,6 +1,7 @@
 import test_tabs { BrowserTab, css, open_tab, wait }
 import ../helpers {
-  choose, hotel_opening, is_on_screen, solve_hotel, staged, stars, suspects, tick, store_dossier,
+  choose, experiment_count, hotel_opening, is_on_screen, solve_hotel, staged, stars, store_dossier,
+  suspects, tick,
 }
 import ../rules/cases
 import ../rules/dossier { Dossier }
@@ -120,7 +121,7 @@ test "starting over asks first" {
 
   tab.click("Start this case over")
   tab.click("Start over")
-  expect tab.count(css("nav a.solved")) == 0 and tab.count(css(".yield")) == 0
+  expect tab.count(css("nav a.solved")) == 0 and experiment_count(tab) == 0
   expect tab.is_disabled("Submit theory") and stars(tab) == "3 of 3 stars"
 }
 

@@ -1,7 +1,7 @@
 import test_tabs { BrowserTab, css, open_tab, wait }
 import ../helpers {
-  choose, hotel_opening, marked_ticks, open_long_replay, open_with_theory, stage_one, staged,
-  suspects, tick, traced_floors, store_dossier,
+  choose, hotel_opening, marked_ticks, open_long_replay, open_with_theory, run_experiment, staged,
+  store_dossier, suspects, tick, traced_floors,
 }
 import ../rules/cases
 import ../rules/dossier { Dossier }
@@ -25,10 +25,7 @@ test "an experiment counts once it has been watched to the end, and only once" {
 test "each entry says what it ruled out, and whether the theory explains it" {
   tab = open_tab("/")
   tab.click("Skip to the end")
-  for floor in [1, 4] {
-    stage_one(tab, floor, 2)
-    tab.click("Skip to the end")
-  }
+  for floor in [1, 4] { run_experiment(tab, [trip(0, floor, 2)]) }
 
   expect suspects(tab) == "1 of 8 policies fits what you've seen"
   expect tab.texts(css(".yield")) == ["Ruled out 1", "Nothing new", "Ruled out 6"]
@@ -56,15 +53,12 @@ test "a later building has its own count, which another building's experiments l
 
   tab.click("The Ministry of Elevators")
   expect suspects(tab) == "1,536 of 1,536 policies fit what you've seen"
-  tab.click("Add a passenger")
-  stage_one(tab, 4, 1)
-  tab.click("Skip to the end")
+  run_experiment(tab, [trip(0, 4, 1)])
   expect suspects(tab) == "576 of 1,536 policies fit what you've seen"
   expect tab.texts(css(".yield")) == ["Ruled out 960"]
 
   tab.click("First Provident Trust")
-  stage_one(tab, 4, 1)
-  tab.click("Skip to the end")
+  run_experiment(tab, [trip(0, 4, 1)])
   expect suspects(tab) == "32 of 256 policies fit what you've seen"
   expect tab.texts(css(".yield")) == ["Ruled out 16", "Ruled out 208"]
 }

@@ -1,7 +1,7 @@
 import test_tabs { BrowserTab, css, open_tab, wait }
 import ../helpers {
-  choose, hotel_opening, solve_hotel, staged, stars, suspects, tick, watch_one, store_dossier,
-  stored_dossier,
+  choose, experiment_count, hotel_opening, open_question, run_experiment, solve_hotel, staged,
+  stars, store_dossier, stored_dossier, suspects, tick,
 }
 import ../rules/dossier { Dossier }
 import ../rules/policy { Question }
@@ -15,8 +15,6 @@ fn left(tab: BrowserTab) -> List<Text> { tab.texts(css(".slot .left")) }
 
 const suggest = "Suggest an experiment"
 const cross_out = "Cross out cards"
-
-fn open_question(tab: BrowserTab, question: Str) { tab.click(css(".slot small", text: question)) }
 
 fn has_price(tab: BrowserTab, button: Str) -> Bool {
   tab.has_text(css("button[aria-label='{button}']"), "Costs a star")
@@ -48,8 +46,8 @@ test "each hidden question says how many of its cards are left, for free" {
 
 test "what's left follows the notebook, and looks the same whichever card is chosen" {
   tab = open_tab("/?case=8")
-  watch_one(tab, 2, 1)
-  watch_one(tab, 5, 2)
+  run_experiment(tab, [trip(0, 2, 1)])
+  run_experiment(tab, [trip(0, 5, 2)])
   choose(tab, "Tied cars", each("Amber first", "Jade first"))
   expect suspects(tab) == "192 of 1,536 policies fit what you've seen"
   expect left(tab) == [
@@ -66,7 +64,7 @@ test "a suggestion costs a star once, waits to be run, and can be undone" {
   tab.click(suggest)
   wait(5s)
   expect staged(tab) == ["Bea 0: 4 to 3"] and tick(tab) == "Tick 0" and stars(tab) == "2 of 3 stars"
-  expect tab.count(css(".yield")) == 1 and suspects(tab) == "2 of 8 policies fit what you've seen"
+  expect experiment_count(tab) == 1 and suspects(tab) == "2 of 8 policies fit what you've seen"
   expect tab.is_visible("Staged 1 passenger. Watch the replay to the end.")
 
   tab.click("Undo")
@@ -119,7 +117,7 @@ test "buildings that have looked alike get the same suggestions, whatever the ca
   expect Set.of(first).size == 7
 
   for tab in [ministry, tower] {
-    watch_one(tab, 2, 1)
+    run_experiment(tab, [trip(0, 2, 1)])
     expect suspects(tab) == "864 of 1,536 policies fit what you've seen"
   }
 
@@ -185,7 +183,7 @@ test "only hidden questions offer help, and nothing is crossed out until that's 
 
 test "crossings follow the notebook for the questions that were asked, and cost one star" {
   tab = open_tab("/?case=8")
-  watch_one(tab, 2, 1)
+  run_experiment(tab, [trip(0, 2, 1)])
   expect suspects(tab) == "864 of 1,536 policies fit what you've seen"
   expect left(tab).last() == "3 of 4 left"
   open_question(tab, "Waiting")
@@ -193,7 +191,7 @@ test "crossings follow the notebook for the questions that were asked, and cost 
   expect crossings(tab, "Waiting") == ["The middle: Ruled out after experiment 1"]
   expect stars(tab) == "2 of 3 stars"
 
-  watch_one(tab, 5, 2)
+  run_experiment(tab, [trip(0, 5, 2)])
   waiting = crossings(tab, "Waiting")
   expect waiting
     == ["Stays put: Ruled out after experiment 2", "The middle: Ruled out after experiment 1"]
@@ -239,7 +237,7 @@ test "suggestions settle Tied stops, and starting over erases all help" {
 
   for step in ["Start this case over", "Start over"] { tab.click(step) }
   expect stars(tab) == "3 of 3 stars" and left(tab)[4] == "2 of 2 left" and has_price(tab, suggest)
-  watch_one(tab, 2, 1)
+  run_experiment(tab, [trip(0, 2, 1)])
   expect Question.all.all(question => crossings(tab, asking(question).label) == [])
 }
 

@@ -1,8 +1,8 @@
 import test_tabs { BrowserTab, css, open_tab, wait }
 import ../helpers {
-  choose, hotel_opening, is_on_screen, open_with_theory, picture, solve_hotel, staged, stars, tick,
-  tower, traced_floors, traced_points, marked_ticks, stage_one, suspects, watch_one, store_dossier,
-  stored_dossier,
+  choose, experiment_count, hotel_opening, is_on_screen, marked_ticks, open_question,
+  open_with_theory, picture, run_experiment, solve_hotel, stage_trips, staged, stars, store_dossier,
+  stored_dossier, suspects, tick, tower, traced_floors, traced_points,
 }
 import ../rules/cases { CaseNumber }
 import ../rules/dossier { Dossier }
@@ -288,7 +288,7 @@ test "held sideways, a phone shows the verdict, and then the towers with all tha
   (width, height) = each((844, 390), (667, 375))
   tab = open_tab("/")
   tab.resize(width, height)
-  watch_one(tab, 4, 3)
+  run_experiment(tab, [trip(0, 4, 3)])
   choose_wrong_favorite(tab)
   tab.click("Submit theory")
   wait(1s)
@@ -410,7 +410,7 @@ test "whatever another tab saves, and however late, only the rejected theory is 
 test "closing Declassified puts the focus on Read the policy" {
   tab = open_tab("/")
   tab.press_in("Jade first", "enter")
-  tab.click(css(".slot small", text: "Waiting"))
+  open_question(tab, "Waiting")
   tab.press_in("The middle", "enter")
   tab.press_in("Submit theory", "enter")
   tab.press("escape")
@@ -430,8 +430,6 @@ fn already_rules_out(number: Int) -> Text {
 // Where a rejection's schedule came from, who is in it, and how the theory parts from it.
 fn told(tab: BrowserTab) -> List<Text> { tab.texts(css(".source, .witnesses li, .finding")) }
 
-fn experiment_count(tab: BrowserTab) -> Int { tab.count(css(".yield")) }
-
 // The count, the cards left, the open question's crossings and the notebook's entries.
 fn known(tab: BrowserTab) -> List<Text> {
   tab.texts(css(".suspects p, .slot .left, .habit small, [aria-label=Notebook] li"))
@@ -446,7 +444,7 @@ const amber_goes_at_1 = "At tick 1, Amber is shut on 2, but your theory has it s
 
 test "a theory that the notebook rules out is rejected with that experiment, for a star" {
   tab = open_tab("/")
-  watch_one(tab, 4, 3)
+  run_experiment(tab, [trip(0, 4, 3)])
   choose_wrong_favorite(tab)
   tab.click("Submit theory")
   expect told(tab) == [already_rules_out(1), "Bea calls at tick 0, from 4 to 3.", amber_goes_at_1]
@@ -464,8 +462,8 @@ test "a theory that the notebook rules out is rejected with that experiment, for
 
 test "the lowest experiment that can serve is named, and can be watched and undone" {
   tab = open_tab("/")
-  watch_one(tab, 2, 3)
-  watch_one(tab, 4, 3)
+  run_experiment(tab, [trip(0, 2, 3)])
+  run_experiment(tab, [trip(0, 4, 3)])
   tab.click("Amber first")
   choose(tab, "Waiting", "Stays put")
   expect tab.texts(css(".fit")) == ["Parts at tick 1", "Parts at tick 4"]
@@ -489,7 +487,7 @@ test "the lowest experiment that can serve is named, and can be watched and undo
 
 test "an experiment that fits never serves, but an earlier rejection's does" {
   tab = open_tab("/")
-  watch_one(tab, 2, 3)
+  run_experiment(tab, [trip(0, 2, 3)])
   choose_wrong_favorite(tab)
   expect tab.texts(css(".fit")) == ["Fits your theory"]
   expect tab.texts(css(".slot .left"))[0] == "2 of 2 left"
@@ -504,7 +502,7 @@ test "an experiment that fits never serves, but an earlier rejection's does" {
 
 test "passengers who haven't been watched to the end don't serve" {
   tab = open_tab("/")
-  stage_one(tab, 2, 3)
+  stage_trips(tab, [trip(0, 2, 3)])
   for _ in 0..each(0, 3) { tab.click("Forward one tick") }
   submit_wrong_parking(tab)
   expect told(tab) == [
@@ -517,12 +515,7 @@ test "passengers who haven't been watched to the end don't serve" {
 
 test "an experiment's passengers keep their own names" {
   tab = open_tab("/")
-  stage_one(tab, 2, 3)
-  tab.click("Add a passenger")
-  for (field, value) in [("tick", "1"), ("floor", "4"), ("destination", "3")] {
-    tab.type("Cal's {field}", value)
-  }
-
+  stage_trips(tab, [trip(0, 2, 3), trip(1, 4, 3)])
   for step in ["Remove Bea", "Skip to the end"] { tab.click(step) }
   choose_wrong_favorite(tab)
   tab.click("Submit theory")
@@ -536,7 +529,7 @@ test "an experiment's passengers keep their own names" {
 test "a suggestion serves with all of its passengers, and gives nothing new away" {
   set_time_limit(120s)
   tab = open_tab("/?case=8")
-  tab.click(css(".slot small", text: "Tied stops"))
+  open_question(tab, "Tied stops")
   for step in ["Suggest an experiment", "Skip to the end"] { tab.click(step) }
   for (question, card) in [
     ("Which car", "Take turns"),
@@ -567,7 +560,7 @@ test "a suggestion serves with all of its passengers, and gives nothing new away
 
 test "another tab's experiment serves, and both tabs keep their notebook and crossings" {
   (first, second) = (open_tab("/"), open_tab("/"))
-  for (from, to) in [(2, 3), (6, 7), (4, 3)] { watch_one(first, from, to) }
+  for (from, to) in [(2, 3), (6, 7), (4, 3)] { run_experiment(first, [trip(0, from, to)]) }
   wait(1s)
   second.click("Cross out cards")
   choose_wrong_favorite(second)
@@ -587,7 +580,7 @@ test "another tab's experiment serves, and both tabs keep their notebook and cro
 
 test "the inspector reads the newest notebook, even if this tab hasn't heard of it" {
   tab = open_tab("/")
-  watch_one(tab, 4, 3)
+  run_experiment(tab, [trip(0, 4, 3)])
   choose_wrong_favorite(tab)
   theirs = Dossier {
     staged: Schedule(),

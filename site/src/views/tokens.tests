@@ -265,7 +265,8 @@ fn drag(tab: BrowserTab, hand: Hand, from: (F64, F64), to: (F64, F64)) {
 test "among arrowheads that overlap, a drag changes the trip of the one that was pressed" {
   set_time_limit(120s)
   hand = each(Hand.mouse, Hand.finger)
-  tab = open_ministry(hand, List.filled_by(4, i => trip(2, 7 - i, 1)))
+  trips = List.filled_by(6, i => trip(2, 7 - i, 1))
+  tab = open_ministry(hand, trips[..4])
   before = staged(tab)
   for i in [1, 0, 2, 3] {
     pressed = middle(drawn(tab, Guest.all[i], "path"))
@@ -277,7 +278,7 @@ test "among arrowheads that overlap, a drag changes the trip of the one that was
   }
 
   // In a crowd of six, all that shows of Bea's arrowhead is a strip down its left side.
-  stage_trips(tab, [trip(2, 3, 1), trip(2, 2, 1)])
+  stage_trips(tab, trips)
   (crowd, head) = (staged(tab), drawn(tab, :bea, "path"))
   for (across, down) in [(1.0, 0.5), (3.0, 1.0), (3.5, 5.0), (5.5, 6.0), (5.5, 9.0)] {
     drag(tab, hand, (head.x + across, head.y + down), (head.x + across, y_of(2)))
