@@ -1,5 +1,5 @@
 import test_tabs { css, open_tab }
-import ../helpers { hotel_opening, open_long_replay, staged, traced_floors }
+import ../helpers { open_long_replay, traced_floors }
 
 with test_tabs
 
@@ -60,21 +60,4 @@ test "the floor numbers stay in sight beside their rows, however far the timelin
       expect window.x <= number.x <= window.x + 2.0 and number.y == chart.y + F64(40 + 48 * row)
     }
   }
-}
-
-test "a press on a floor's number places nobody behind it, but can give a destination" {
-  tab = open_tab("/")
-  tab.resize(390, 800)
-  tab.click("Skip to the end")
-  tab.click(css(".floor-numbers div", text: "4"))
-  expect tab.count(css(".option")) == 0 and staged(tab) == hotel_opening
-
-  tab.type("Tick", "0")
-  for (x, y) in [(277.0, 208.0), (11.0, 112.0)] {
-    tab.point_at(css("#timeline svg"), x, y)
-    tab.pointer_down()
-    tab.pointer_up()
-  }
-
-  expect staged(tab) == hotel_opening + ["Eli 8: 4 to 6"]
 }

@@ -1,5 +1,6 @@
+// Placing and moving passengers on the timeline, by mouse and by finger.
 import random
-import test_tabs { BoundingBox, BrowserTab, css, open_blank_tab, open_tab, wait }
+import test_tabs { BoundingBox, BrowserTab, css, open_blank_tab, wait }
 import ../helpers { hotel_opening, open_with_theory, stage_trips, staged }
 import ../rules/policy { Policy }
 import ../rules/schedule { Guest, Trip, trip }
@@ -10,129 +11,138 @@ const all_staged = "All six passengers are staged. Move one, or remove one first
 
 fn x_of(tick: Int) -> F64 { F64(37 + 30 * tick) }
 fn y_of(floor: Int) -> F64 { F64(400 - 48 * floor) }
+fn cell(tick: Int, floor: Int) -> (F64, F64) { (x_of(tick), y_of(floor)) }
 
-fn point(tab: BrowserTab, tick: Int, floor: Int) {
-  tab.point_at(css("#timeline svg"), x_of(tick), y_of(floor))
-}
+const chart = css("#timeline svg")
 
-fn hold(tab: BrowserTab, tick: Int, floor: Int) {
-  point(tab, tick, floor)
-  tab.pointer_down()
-}
+// A mouse on a desktop, or a finger on a phone.
+type Hand = mouse | finger
 
-fn click(tab: BrowserTab, tick: Int, floor: Int) {
-  hold(tab, tick, floor)
-  tab.pointer_up()
-}
-
-fn drop(tab: BrowserTab, tick: Int, floor: Int) {
-  point(tab, tick, floor)
-  tab.pointer_up()
-}
-
-fn open_on_phone() -> BrowserTab {
+fn open_for(hand: Hand, address: Str = "/") -> BrowserTab {
   tab = open_blank_tab()
-  tab.add_touch_screen()
-  tab.visit("/")
-  tab.resize(390, 700)
+  if hand == :finger {
+    tab.add_touch_screen()
+    tab.resize(390, 760)
+  }
+
+  tab.visit(address)
   tab
 }
 
-// Returns whether the timeline scrolled under the finger.
-fn swipe(tab: BrowserTab, from: (Int, Int), to: (Int, Int)) -> ignorable Bool {
-  chart = css("#timeline svg")
-  tab.finger_down(chart, x_of(from.0), y_of(from.1))
+fn put_down(tab: BrowserTab, hand: Hand, at: (F64, F64)) {
+  if hand == :finger { return tab.finger_down(chart, at.0, at.1) }
+  tab.point_at(chart, at.0, at.1)
+  tab.pointer_down()
+}
+
+fn slide(tab: BrowserTab, hand: Hand, to: (F64, F64)) {
+  if hand == :finger { tab.finger_move(chart, to.0, to.1) } else { tab.point_at(chart, to.0, to.1) }
+}
+
+fn lift(tab: BrowserTab, hand: Hand) {
+  if hand == :finger { tab.finger_up() } else { tab.pointer_up() }
+}
+
+fn click(tab: BrowserTab, hand: Hand, at: (F64, F64)) {
+  put_down(tab, hand, at)
+  lift(tab, hand)
+}
+
+// Returns whether the timeline scrolled under the hand.
+fn drag(tab: BrowserTab, hand: Hand, from: (F64, F64), to: (F64, F64)) -> ignorable Bool {
+  put_down(tab, hand, from)
   before = tab.bounding_box(chart)
-  tab.finger_move(chart, x_of(to.0), y_of(to.1))
-  tab.finger_up()
+  slide(tab, hand, to)
+  lift(tab, hand)
   after = tab.bounding_box(chart)
   (after.x, after.y) != (before.x, before.y)
 }
 
+// Where the browser has drawn a passenger's ".body" or their arrowhead's "path", on the timeline.
+fn drawn(tab: BrowserTab, guest: Guest, part: Str) -> BoundingBox {
+  origin = tab.bounding_box(chart)
+  box = tab.bounding_box(css(".token.guest-{guest.name} {part}"))
+  BoundingBox { ..box, x: box.x - origin.x, y: box.y - origin.y }
+}
+
+fn middle(box: BoundingBox) -> (F64, F64) { (box.x + box.width / 2.0, box.y + box.height / 2.0) }
+
 test "a drag from a dot adds a passenger" {
-  tab = open_tab("/")
-  hold(tab, 11, 6)
-  drop(tab, 9, 1)
+  tab = open_for(:mouse)
+  drag(tab, :mouse, cell(11, 6), cell(9, 1))
   expect staged(tab) == hotel_opening + ["Eli 11: 6 to 1"]
 }
 
 test "two clicks add a passenger, even if the second lands on someone else" {
-  tab = open_tab("/")
-  click(tab, 8, 4)
+  tab = open_for(:mouse)
+  click(tab, :mouse, cell(8, 4))
   expect tab.texts(css(".prompt")) == ["Which floor is Eli going to?"]
-  click(tab, 2, 7)
+  click(tab, :mouse, cell(2, 7))
   expect staged(tab) == hotel_opening + ["Eli 8: 4 to 7"]
 }
 
 test "two taps add a passenger" {
-  tab = open_on_phone()
-  for floor in [2, 6] {
-    tab.finger_down(css("#timeline svg"), x_of(7), y_of(floor))
-    tab.finger_up()
-  }
-
+  tab = open_for(:finger)
+  for floor in [2, 6] { click(tab, :finger, cell(7, floor)) }
   expect staged(tab) == hotel_opening + ["Eli 7: 2 to 6"]
 }
 
 test "a half-placed passenger can be called off" {
-  tab = open_tab("/")
-  click(tab, 8, 4)
+  tab = open_for(:mouse)
+  click(tab, :mouse, cell(8, 4))
   match each("same floor", "escape", "elsewhere") {
-    "same floor" => click(tab, 8, 4)
+    "same floor" => click(tab, :mouse, cell(8, 4))
     "escape" => tab.press("escape")
     else => tab.click(css("h1"))
   }
 
   expect tab.count(css(".option")) == 0
-  click(tab, 9, 1)
+  click(tab, :mouse, cell(9, 1))
   expect staged(tab) == hotel_opening and tab.count(css(".option")) == 6
 }
 
 test "dragging moves a passenger or their destination, as one step to undo" {
-  tab = open_tab("/")
-  hold(tab, 5, 3)
-  point(tab, 6, 4)
-  drop(tab, 15, 5)
-  hold(tab, 2, 2)
-  drop(tab, 4, 4)
+  tab = open_for(:mouse)
+  put_down(tab, :mouse, cell(5, 3))
+  slide(tab, :mouse, cell(6, 4))
+  slide(tab, :mouse, cell(15, 5))
+  lift(tab, :mouse)
+  drag(tab, :mouse, cell(2, 2), cell(4, 4))
   expect staged(tab) == ["Bea 0: 1 to 5", "Cal 2: 7 to 4", "Dot 11: 5 to 7"]
   for _ in 0..2 { tab.click("Undo") }
   expect staged(tab) == hotel_opening
 }
 
 test "Escape during a drag puts the passenger back" {
-  tab = open_tab("/")
-  hold(tab, 5, 3)
-  point(tab, 8, 2)
+  tab = open_for(:mouse)
+  put_down(tab, :mouse, cell(5, 3))
+  slide(tab, :mouse, cell(8, 2))
   expect tab.attribute(css(".token.guest-dot"), "transform") == "translate(277 0)"
   tab.press("escape")
-  drop(tab, 9, 2)
+  slide(tab, :mouse, cell(9, 2))
+  lift(tab, :mouse)
   expect staged(tab) == hotel_opening
   expect tab.attribute(css(".token.guest-dot"), "transform") == "translate(187 0)"
 }
 
 test "nobody can be placed after tick 11, or as a seventh passenger" {
-  tab = open_tab("/")
-  hold(tab, 12, 4)
-  drop(tab, 12, 6)
+  tab = open_for(:mouse)
+  drag(tab, :mouse, cell(12, 4), cell(12, 6))
   expect staged(tab) == hotel_opening
 
   for _ in 0..3 { tab.click("Add a passenger") }
-  hold(tab, 9, 4)
-  drop(tab, 9, 6)
+  drag(tab, :mouse, cell(9, 4), cell(9, 6))
   expect staged(tab).size == 6
   expect tab.is_visible(all_staged)
 }
 
 test "a click on the edge of a passenger who shares a tick leaves them there" {
-  tab = open_tab("/")
+  tab = open_for(:mouse)
   tab.type("Bea's tick", "5")
   tab.type("Cal's tick", "5")
 
   // Dot is drawn 9 to the right of the column's middle, so this is over tick 6's column.
-  tab.point_at(css("#timeline svg"), x_of(5) + 16.0, y_of(3))
-  tab.pointer_down()
-  tab.pointer_up()
+  click(tab, :mouse, (x_of(5) + 16.0, y_of(3)))
   expect staged(tab)[2] == "Dot 5: 3 to 7"
 }
 
@@ -141,7 +151,6 @@ test "in a crowd of any size, a passenger moves just as far as they're dragged" 
   crowd = each(1..=6)
   tab = open_with_theory(1, Policy {}, trips: List.filled(crowd, trip(5, 3, 7)))
   before = staged(tab)
-  chart = tab.bounding_box(css("#timeline svg"))
 
   // The first and the last are the farthest from the cell's middle, and are held by their rims.
   for (index, dx, dy) in [
@@ -151,17 +160,12 @@ test "in a crowd of any size, a passenger moves just as far as they're dragged" 
     (crowd - 1, 0.0, 9.0),
   ] {
     guest = Guest.all[index]
-    badge = tab.bounding_box(css(".token.guest-{guest.name} .body"))
-    x = badge.x + badge.width / 2.0 - chart.x + dx
-    y = badge.y + badge.height / 2.0 - chart.y + dy
+    center = middle(drawn(tab, guest, ".body"))
+    (x, y) = (center.0 + dx, center.1 + dy)
     for (ticks, floors) in [(0, 0), (-2, 1)] {
-      tab.point_at(css("#timeline svg"), x, y)
-      tab.pointer_down()
-
       // A hand also slips a little, here away from the middle.
       (across, down) = (F64(30 * ticks) + dx / 3.0, F64(-48 * floors) + dy / 3.0)
-      tab.point_at(css("#timeline svg"), x + across, y + down)
-      tab.pointer_up()
+      drag(tab, :mouse, (x, y), (x + across, y + down))
 
       var expected = copy before
       expected[index] = "{guest.title} {5 + ticks}: {3 + floors} to 7"
@@ -172,25 +176,13 @@ test "in a crowd of any size, a passenger moves just as far as they're dragged" 
   }
 }
 
-test "a finger can drag a passenger" {
-  tab = open_on_phone()
-  swipe(tab, (5, 3), (7, 5))
-  expect staged(tab)[2] == "Dot 7: 5 to 7"
-}
-
-test "scrolling past the timeline with a finger doesn't pause the replay" {
-  tab = open_on_phone()
-  tab.click("Run")
-  swipe(tab, (8, 4), (8, 6))
-  expect tab.is_visible("Pause")
-}
-
 // A finger's path between two (tick, floor) cells, and Dot's trip if it drags Dot.
 data Swipe { from: (Int, Int), to: (Int, Int), dot: Text? = none }
 
 const swipes: List<Swipe> = [
   Swipe { from: (5, 3), to: (5, 6), dot: "Dot 5: 6 to 7" },
   Swipe { from: (5, 3), to: (2, 3), dot: "Dot 2: 3 to 7" },
+  Swipe { from: (5, 3), to: (7, 5), dot: "Dot 7: 5 to 7" },
   Swipe { from: (5, 7), to: (5, 4), dot: "Dot 5: 3 to 4" },
   Swipe { from: (8, 4), to: (8, 6) },
   Swipe { from: (8, 4), to: (3, 4) },
@@ -199,14 +191,14 @@ const swipes: List<Swipe> = [
 test "a swipe either drags what it began on, or scrolls and does nothing else" {
   set_time_limit(120s)
   (path, is_full) = (swipes[each(0..swipes.size)], each(false, true))
-  tab = open_on_phone()
+  tab = open_for(:finger)
   if is_full {
     for _ in 0..3 { tab.press("a") }
   }
 
   tab.click("Run")
   var expected = staged(tab)
-  has_scrolled = swipe(tab, path.from, path.to)
+  has_scrolled = drag(tab, :finger, cell(path.from.0, path.from.1), cell(path.to.0, path.to.1))
   wait(100ms)
 
   is_scroll = path.dot is none
@@ -217,56 +209,18 @@ test "a swipe either drags what it began on, or scrolls and does nothing else" {
 }
 
 test "a tap for a seventh passenger says why there can't be one" {
-  tab = open_on_phone()
+  tab = open_for(:finger)
   for _ in 0..3 { tab.press("a") }
-  tab.finger_down(css("#timeline svg"), x_of(8), y_of(4))
-  tab.finger_up()
+  click(tab, :finger, cell(8, 4))
   expect tab.is_visible(all_staged)
-}
-
-// A mouse on a desktop, or a finger on a phone.
-type Hand = mouse | finger
-
-fn open_ministry(hand: Hand, trips: [Trip]) -> BrowserTab {
-  tab = open_blank_tab()
-  if hand == :finger {
-    tab.add_touch_screen()
-    tab.resize(390, 760)
-  }
-
-  tab.visit("/?case=8")
-  stage_trips(tab, trips)
-  tab
-}
-
-// Where the browser has drawn a passenger's ".body" or their arrowhead's "path", on the timeline.
-fn drawn(tab: BrowserTab, guest: Guest, part: Str) -> BoundingBox {
-  chart = tab.bounding_box(css("#timeline svg"))
-  box = tab.bounding_box(css(".token.guest-{guest.name} {part}"))
-  BoundingBox { ..box, x: box.x - chart.x, y: box.y - chart.y }
-}
-
-fn middle(box: BoundingBox) -> (F64, F64) { (box.x + box.width / 2.0, box.y + box.height / 2.0) }
-
-fn drag(tab: BrowserTab, hand: Hand, from: (F64, F64), to: (F64, F64)) {
-  chart = css("#timeline svg")
-  if hand == :finger {
-    tab.finger_down(chart, from.0, from.1)
-    tab.finger_move(chart, to.0, to.1)
-    tab.finger_up()
-  } else {
-    tab.point_at(chart, from.0, from.1)
-    tab.pointer_down()
-    tab.point_at(chart, to.0, to.1)
-    tab.pointer_up()
-  }
 }
 
 test "among arrowheads that overlap, a drag changes the trip of the one that was pressed" {
   set_time_limit(120s)
   hand = each(Hand.mouse, Hand.finger)
   trips = List.filled_by(6, i => trip(2, 7 - i, 1))
-  tab = open_ministry(hand, trips[..4])
+  tab = open_for(hand, address: "/?case=8")
+  stage_trips(tab, trips[..4])
   before = staged(tab)
   for i in [1, 0, 2, 3] {
     pressed = middle(drawn(tab, Guest.all[i], "path"))
@@ -290,13 +244,14 @@ test "among arrowheads that overlap, a drag changes the trip of the one that was
 test "a badge and an arrowhead side by side are told apart, and a near miss takes a lone one" {
   set_time_limit(120s)
   hand = each(Hand.mouse, Hand.finger)
-  tab = open_ministry(hand, [trip(2, 3, 5), trip(2, 6, 3), trip(2, 1, 2), trip(2, 7, 6)])
+  tab = open_for(hand, address: "/?case=8")
+  stage_trips(tab, [trip(2, 3, 5), trip(2, 6, 3), trip(2, 1, 2), trip(2, 7, 6)])
   others: List<Text> = ["Dot 2: 1 to 2", "Eli 2: 7 to 6"]
-  drag(tab, hand, middle(drawn(tab, :bea, ".body")), (x_of(6), y_of(2)))
+  drag(tab, hand, middle(drawn(tab, :bea, ".body")), cell(6, 2))
   expect staged(tab) == ["Bea 6: 2 to 5", "Cal 2: 6 to 3"] + others
 
   tab.click("Undo")
-  drag(tab, hand, middle(drawn(tab, :cal, "path")), (x_of(2), y_of(1)))
+  drag(tab, hand, middle(drawn(tab, :cal, "path")), cell(2, 1))
   expect staged(tab) == ["Bea 2: 3 to 5", "Cal 2: 6 to 1"] + others
 
   for name in ["Cal", "Dot", "Eli"] { tab.click("Remove {name}") }
@@ -358,7 +313,8 @@ test "in any crowd, a drag moves the badge or arrowhead that shows under it, and
     trip(if rng.below(6) == 0 { 3 } else { 2 }, 2 + from, 2 + (from + 1 + rng.below(2)) % 3)
   })
 
-  tab = open_ministry(hand, trips)
+  tab = open_for(hand, address: "/?case=8")
+  stage_trips(tab, trips)
   (before, shapes) = (staged(tab), shapes_drawn(tab, trips))
   var presses = 0
   while presses < 20 {
@@ -370,7 +326,7 @@ test "in any crowd, a drag moves the badge or arrowhead that shows under it, and
 
     floor = if is_badge { held.from } else { held.to }
     if hand == :mouse {
-      tab.point_at(css("#timeline svg"), x, y)
+      slide(tab, hand, (x, y))
       part = if is_badge { ".body" } else { "path" }
       expect tab.count(css(".aimed")) == 1
         and tab.count(css(".guest-{guest.name} .aimed {part}")) == 1
@@ -383,4 +339,16 @@ test "in any crowd, a drag moves the badge or arrowhead that shows under it, and
     expect staged(tab) == expected
     tab.press("ctrl+z")
   }
+}
+
+test "a press on a floor's number places nobody behind it, but can give a destination" {
+  tab = open_for(:mouse)
+  tab.resize(390, 800)
+  tab.click("Skip to the end")
+  tab.click(css(".floor-numbers div", text: "4"))
+  expect tab.count(css(".option")) == 0 and staged(tab) == hotel_opening
+
+  tab.type("Tick", "0")
+  for at in [cell(8, 4), (11.0, y_of(6))] { click(tab, :mouse, at) }
+  expect staged(tab) == hotel_opening + ["Eli 8: 4 to 6"]
 }
