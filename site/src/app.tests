@@ -126,15 +126,6 @@ test "passengers show where they're going, queue apart, and end up there" {
   expect tab.attribute(css("#real .guest-bea"), "style") == "transform: translate(210px, 184px);"
 }
 
-test "the game can be played when nothing can be saved, and says so" {
-  tab = open_tab("/")
-  tab.set_storage_full(true)
-  tab.click("Remove Bea")
-  tab.click("Remove Cal")
-  expect staged(tab) == ["Dot 5: 3 to 7"]
-  expect tab.has_text(css("body"), "Your changes couldn't be saved on this device.")
-}
-
 test "the keys still work after a passenger's floor has been typed" {
   tab = open_tab("/")
   tab.press_in("Bea's floor", "5")

@@ -1,5 +1,6 @@
 import json
 import test_tabs { BoundingBox, BrowserTab, css, open_tab }
+import ./rules/cases
 import ./rules/dossier { Dossier }
 import ./rules/policy { CarName, Policy, Question }
 import ./rules/schedule { Guest, Schedule, Trip, trip }
@@ -110,6 +111,45 @@ pub fn store_dossier(tab: BrowserTab, number: Int, dossier: Dossier, is_heard: B
 
 pub fn stored_dossier(tab: BrowserTab, number: Int) -> Dossier? {
   json.try_decode<Dossier>(try tab.stored(:local, "dossier/{number}"))
+}
+
+// A dossier in which every kind of save changes something, if its case hides all seven habits.
+pub const under_way = Dossier {
+  staged: cases.stories[0].opening,
+  cards: Question.all.map(question => Policy {}.card(question)),
+  experiments: [Schedule.of([trip(0, 2, 1)])],
+}
+
+// Each thing that a tab can save.
+pub type Work = passengers | experiment | card | rejection | suggestion | crossings | fresh_start
+
+// Makes one kind of save, in a case that's `under_way`.
+pub fn do_work(tab: BrowserTab, work: Work) {
+  open_question(tab, if work == :suggestion { "Direction" } else { "Waiting" })
+  presses: List<Text> = match work {
+    :passengers => ["Add a passenger"]
+    :experiment => ["Skip to the end"]
+    :card => ["The lobby"]
+    :rejection => ["Submit theory", "Back to my theory"]
+    :suggestion => ["Suggest an experiment"]
+    :crossings => ["Cross out cards"]
+    :fresh_start => ["Start this case over", "Start over"]
+  }
+
+  for control in presses { tab.click(control) }
+}
+
+// All the work that a player can see, under the words that they know it by. It opens "Waiting",
+// whose cards the notebook has something to say about.
+pub fn work_shown(tab: BrowserTab) -> List<(Text, List<Text>)> {
+  open_question(tab, "Waiting")
+  [
+    ("passengers", staged(tab)),
+    ("notebook", tab.texts(css(".yield"))),
+    ("theory", tab.texts(css(".slot b"))),
+    ("help", tab.texts(css(".crossed b, .price"))),
+    ("stars", [stars(tab)]),
+  ]
 }
 
 // Saves a dossier in which the player has chosen a theory's cards, and opens its case.

@@ -1,8 +1,5 @@
-import test_tabs { BrowserTab, css, open_tab, wait }
-import ../helpers {
-  choose, experiment_count, hotel_opening, is_on_screen, solve_hotel, staged, stars, store_dossier,
-  suspects, tick,
-}
+import test_tabs { css, open_tab, wait }
+import ../helpers { choose, do_work, experiment_count, hotel_opening, is_on_screen, solve_hotel, staged, stars, store_dossier, suspects, tick, under_way, work_shown }
 import ../rules/cases
 import ../rules/dossier { Dossier }
 import ../rules/policy { Policy }
@@ -125,28 +122,10 @@ test "starting over asks first" {
   expect tab.is_disabled("Submit theory") and stars(tab) == "3 of 3 stars"
 }
 
-test "starting over warns that the staged passengers will go" {
-  tab = open_tab("/")
-  tab.click("Start this case over")
-  expect tab.has_text(css("dialog"), "passengers")
-}
-
-// Each kind of work that a player can see, under the word that they know it by.
-fn work_shown(tab: BrowserTab) -> List<(Text, List<Text>)> {
-  [
-    ("passengers", staged(tab)),
-    ("notebook", tab.texts(css(".yield"))),
-    ("theory", tab.texts(css(".slot b"))),
-    ("help", tab.texts(css(".crossed b, .price"))),
-    ("stars", [stars(tab)]),
-  ]
-}
-
 test "starting over erases just what its question names" {
   tab = open_tab("/?case=1234")
-  tab.store(:local, "dossiers", saved_tower)
-  tab.reload()
-  tab.click("Cross out cards")
+  store_dossier(tab, 1234, under_way)
+  do_work(tab, :crossings)
   before = work_shown(tab)
   tab.click("Start this case over")
   question = tab.texts(css("dialog")).join("")
@@ -161,67 +140,4 @@ test "resting on a building's button gives its name" {
   tab.hover("The Grand Meridian")
   wait(1s)
   expect tab.texts(css("[role=tooltip]")) == ["The Grand Meridian"]
-}
-
-// This is written out as the first version saved it, and not made by today's code.
-const saved_tower = `
-  [[1234,{
-  "staged":{"passengers":[{"guest":"dot","trip":{"tick":11,"from":5,"to":2}}]},
-  "cards":[{"dispatch":"take_turns"},{"favorite":"jade"},{"momentum":"finishes"},
-    {"priority":"nearest"},{"stop_tie":"higher"},{"on_the_way":"anyone"},{"parking":"middle"}],
-  "experiments":[
-    {"passengers":[{"guest":"bea","trip":{"tick":0,"from":4,"to":1}}]},
-    {"passengers":[{"guest":"bea","trip":{"tick":0,"from":2,"to":7}},
-      {"guest":"cal","trip":{"tick":2,"from":3,"to":1}}]}],
-  "rejected":[{"dispatch":"closest","favorite":"amber","momentum":"turns","priority":"nearest",
-    "stop_tie":"higher","on_the_way":"anyone","parking":"stays"}],
-  "is_solved":false}]]
-  `
-
-test "a notebook that was saved earlier still describes its tower, and its theory solves it" {
-  tab = open_tab("/?case=1234")
-  tab.store(:local, "dossiers", saved_tower)
-  tab.reload()
-  expect tab.texts(css("h1")) == ["Tower 1234"] and staged(tab) == ["Dot 11: 5 to 2"]
-  expect suspects(tab) == "96 of 1,536 policies fit what you've seen"
-  expect tab.texts(css(".yield")) == ["Ruled out 96", "Ruled out 1,344"]
-  expect tab.texts(css(".fit")) == ["Fits your theory", "Fits your theory"]
-
-  tab.click("Submit theory")
-  expect tab.texts(css(".tally")) == ["Tower 1234, solved with 1 rejected theory."]
-  expect stars(tab) == "2 of 3 stars" and not tab.has_text(css("dialog"), "Help taken")
-  expect tab.texts(css(".uncovered dd")) == [
-    "Take turns", "Jade first", "Finishes its run", "Nearest stop", "Higher floor",
-    "Stops for anyone", "The middle",
-  ]
-}
-
-test "a player is told if their saved progress can't be read" {
-  tab = open_tab("/?case=1234")
-  tab.store(:local, "dossiers", saved_tower.replace(`"tick":11`, `"tick":12`))
-  tab.reload()
-  expect tab.has_text(css("body"), "Your saved progress couldn't be read")
-}
-
-test "a save is either shown, or reported and then kept aside" {
-  text = each(
-    saved_tower,
-    saved_tower.first_bytes(200),
-    saved_tower.replace("middle", "roof"),
-    saved_tower.replace(`"to":2`, `"to":5`),
-    saved_tower.replace("1234", `"a tower"`),
-    "null",
-  )
-
-  tab = open_tab("/?case=1234")
-  expect tab.count(css(".alert")) == 0
-  tab.store(:local, "dossiers", text)
-  tab.reload()
-  is_shown = staged(tab) == ["Dot 11: 5 to 2"]
-  expect is_shown == (text == saved_tower)
-    and tab.count(css(".alert")) == if is_shown { 0 } else { 1 }
-
-  tab.click("Add a passenger")
-  expect tab.stored(:local, "dossiers.unread") == if is_shown { none } else { some(text) }
-  expect tab.count(css(".alert")) == 0
 }

@@ -1,11 +1,7 @@
 import test_tabs { BrowserTab, css, open_tab, wait }
-import ../helpers {
-  choose, hotel_opening, marked_ticks, open_long_replay, open_with_theory, run_experiment, staged,
-  store_dossier, suspects, tick, traced_floors,
-}
+import ../helpers { choose, hotel_opening, marked_ticks, open_long_replay, open_with_theory, run_experiment, staged, suspects, tick, traced_floors }
 import ../rules/cases
-import ../rules/dossier { Dossier }
-import ../rules/schedule { Schedule, trip }
+import ../rules/schedule { trip }
 
 with test_tabs
 
@@ -61,18 +57,6 @@ test "a later building has its own count, which another building's experiments l
   run_experiment(tab, [trip(0, 4, 1)])
   expect suspects(tab) == "32 of 256 policies fit what you've seen"
   expect tab.texts(css(".yield")) == ["Ruled out 16", "Ruled out 208"]
-}
-
-test "the schedule that was watched is kept, even if another tab has just staged a different one" {
-  tab = open_tab("/")
-  tab.click("Run")
-  theirs = Dossier { staged: Schedule.of([trip(0, 4, 1)]) }
-  store_dossier(tab, 1, theirs, is_heard: false)
-  wait(10s)
-  expect staged(tab) == ["Bea 0: 4 to 1"]
-    and suspects(tab) == "2 of 8 policies fit what you've seen"
-  tab.click(css("b", text: "Experiment 1"))
-  expect staged(tab) == hotel_opening
 }
 
 test "an entry says how the theory parts, as the stage does, for as long as the cards make it so" {

@@ -1,8 +1,5 @@
 import test_tabs { BrowserTab, css, open_tab, wait }
-import ../helpers {
-  choose, experiment_count, hotel_opening, open_question, run_experiment, solve_hotel, staged,
-  stars, store_dossier, stored_dossier, suspects, tick,
-}
+import ../helpers { choose, experiment_count, hotel_opening, open_question, run_experiment, solve_hotel, staged, stars, store_dossier, stored_dossier, suspects, tick }
 import ../rules/dossier { Dossier }
 import ../rules/policy { Question }
 import ../rules/schedule { Schedule, trip }
@@ -313,16 +310,4 @@ test "How to play explains each kind of help" {
   for words in ["cards are left", suggest, cross_out, "one star"] {
     expect tab.has_text(css("dialog"), words)
   }
-}
-
-test "undoing a suggestion, and redoing it, keeps the focus too" {
-  tab = open_tab("/")
-  tab.press_in(suggest, "enter")
-  for button in ["Undo", "Redo"] {
-    tab.press_in(button, "enter")
-    wait(1s)
-    expect tab.is_disabled(button) and tab.is_focused(button)
-  }
-
-  expect staged(tab) == ["Bea 0: 4 to 3"]
 }

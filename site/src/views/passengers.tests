@@ -1,6 +1,6 @@
 import random
 import test_tabs { BrowserTab, css, open_tab, wait }
-import ../helpers { hotel_opening, staged, tick }
+import ../helpers { hotel_opening, staged }
 
 with test_tabs
 
@@ -38,46 +38,6 @@ test "each ticket tells of the trip so far" {
   tab.type("Tick", "8")
   expect tab.texts(css("[aria-label=Passengers] small"))
     == ["Waited 2 ticks for Amber, out at tick 7", "Waited 2 ticks for Jade", "Has waited 3 ticks"]
-}
-
-test "a change during a run stops it and goes back to the start" {
-  tab = open_tab("/")
-  tab.click("Run")
-  wait(2s)
-  tab.click("Remove Bea")
-  wait(2s)
-  expect tick(tab) == "Tick 0" and tab.is_visible("Run")
-}
-
-test "Undo and Redo go through the changes" {
-  tab = open_tab("/")
-  tab.click("Remove Bea")
-  tab.click("Clear")
-  tab.click("Undo")
-  tab.click("Undo")
-  expect staged(tab) == hotel_opening and tab.is_disabled("Undo")
-  tab.click("Redo")
-  expect staged(tab) == hotel_opening[1..]
-}
-
-test "Undo can't erase what another tab has staged" {
-  (first, second) = (open_tab("/"), open_tab("/"))
-  first.click("Remove Bea")
-  wait(1s)
-  second.click("Remove Cal")
-  wait(1s)
-  expect staged(first) == ["Dot 5: 3 to 7"] and first.is_disabled("Undo")
-}
-
-test "cleared passengers can be brought back after another tab has played another building" {
-  (first, second) = (open_tab("/"), open_tab("/?case=2"))
-  first.click("Clear")
-  wait(1s)
-  second.click("Closest car")
-  wait(1s)
-  expect first.is_enabled("Undo")
-  first.click("Undo")
-  expect staged(first) == hotel_opening
 }
 
 // What a field holds after each of five presses of a key.

@@ -1,9 +1,5 @@
 import test_tabs { BrowserTab, css, open_tab, wait }
-import ../helpers {
-  choose, experiment_count, hotel_opening, is_on_screen, marked_ticks, open_question,
-  open_with_theory, picture, run_experiment, solve_hotel, stage_trips, staged, stars, store_dossier,
-  stored_dossier, suspects, tick, tower, traced_floors, traced_points,
-}
+import ../helpers { choose, experiment_count, hotel_opening, is_on_screen, marked_ticks, open_question, open_with_theory, picture, run_experiment, solve_hotel, stage_trips, staged, stars, store_dossier, stored_dossier, suspects, tick, tower, traced_floors, traced_points }
 import ../rules/cases { CaseNumber }
 import ../rules/dossier { Dossier }
 import ../rules/policy { CarName, Card }
