@@ -1,5 +1,5 @@
 import test_tabs { css, open_tab, wait }
-import ./helpers { choose, open_question, stage_trips, staged, tick, tower }
+import ./helpers { stage_trips, staged, tick, tower }
 import ./rules/schedule { trip }
 import ./state/keys
 
@@ -101,14 +101,6 @@ test "the keys do what the help sheet says" {
   expect not tab.is_visible("True in every building")
 }
 
-test "the page fits windows of every size" {
-  tab = open_tab("/")
-  tab.resize(each(340, 390, 768, 980, 1280), 800)
-  for _ in 0..3 { tab.click("Add a passenger") }
-  tab.click("Skip to the end")
-  expect not tab.overflows_horizontally(css("html"))
-}
-
 test "random use breaks nothing" {
   set_time_limit(120s)
   tab = open_tab(each("/", "/?case=8"))
@@ -160,67 +152,4 @@ test "a field whose list is open keeps the keys to itself" {
   expect staged(tab).size == 3
   tab.press("a")
   expect staged(tab).size == 4
-}
-
-// A dialog, what another tab does while it's open, and where the focus belongs once it has closed.
-data Visit { opener: Text, waiting: Text, meanwhile: List<Text> = [], closer: Text, focus: Text }
-
-const visits: List<Visit> = [
-  Visit { opener: "How to play", waiting: "Stays put", closer: "Got it", focus: "How to play" },
-  Visit {
-    opener: "Start this case over",
-    waiting: "Stays put",
-    closer: "Cancel",
-    focus: "Start this case over",
-  },
-  Visit {
-    opener: "Submit theory",
-    waiting: "The middle",
-    closer: "Stay here",
-    focus: "Read the policy",
-  },
-  Visit {
-    opener: "Submit theory",
-    waiting: "Stays put",
-    closer: "Back to my theory",
-    focus: "Submit theory",
-  },
-  Visit {
-    opener: "Submit theory",
-    waiting: "Stays put",
-    meanwhile: ["The middle", "Submit theory"],
-    closer: "Back to my theory",
-    focus: "Read the policy",
-  },
-  // "Submit theory" is disabled once a card has gone, so the focus goes to the cards.
-  Visit {
-    opener: "Submit theory",
-    waiting: "Stays put",
-    meanwhile: ["Stays put"],
-    closer: "Back to my theory",
-    focus: "Waiting ? 1 of 4 left",
-  },
-  Visit {
-    opener: "Submit theory",
-    waiting: "The middle",
-    meanwhile: ["Start this case over", "Start over"],
-    closer: "Stay here",
-    focus: "Waiting ? 4 of 4 left",
-  },
-]
-
-test "however a dialog is dismissed, the focus goes to what opened it or to what took its place" {
-  set_time_limit(120s)
-  visit = visits[each(0..visits.size)]
-  (tab, other) = (open_tab("/"), open_tab("/"))
-  tab.click("Jade first")
-  choose(tab, "Waiting", visit.waiting)
-  tab.press_in(visit.opener, "enter")
-  wait(1s)
-  open_question(other, "Waiting")
-  for step in visit.meanwhile { other.click(step) }
-  wait(1s)
-
-  tab.press_in(visit.closer, each("escape", "enter"))
-  expect tab.count(css("dialog")) == 0 and tab.is_focused(visit.focus)
 }

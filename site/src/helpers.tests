@@ -99,6 +99,36 @@ pub fn solve_hotel(tab: BrowserTab) {
   tab.click("Submit theory")
 }
 
+pub fn submit_wrong_parking(tab: BrowserTab) {
+  choose(tab, "Tied cars", "Jade first")
+  choose(tab, "Waiting", "Stays put")
+  tab.click("Submit theory")
+}
+
+pub fn choose_wrong_favorite(tab: BrowserTab) {
+  choose(tab, "Waiting", "The middle")
+  choose(tab, "Tied cars", "Amber first")
+}
+
+// Where a rejection's schedule came from, who is in it, and how the theory parts from it.
+pub fn told(tab: BrowserTab) -> List<Text> { tab.texts(css(".source, .witnesses li, .finding")) }
+
+pub fn already_rules_out(number: Int) -> Text {
+  "Experiment {number} in your notebook already rules this theory out."
+}
+
+// The cars at one tick of the rejection's sketch, where a dot stands for open doors.
+pub fn sketched(tab: BrowserTab, lines: Str, at: Size) -> Text {
+  CarName.all
+    .map(car => {
+      line = "dialog {lines} .car-{car.name}"
+      (x, _) = traced_points(tab, line)[at]
+      state = if tab.count(css("{line} .stop[cx='{x}']")) == 1 { "open" } else { "shut" }
+      "{car.title} {state} on {traced_floors(tab, line)[at]}"
+    })
+    .join(", ")
+}
+
 // Whether the whole of a box is in a window of this size.
 pub fn is_on_screen(box: BoundingBox, width: Int, height: Int) -> Bool {
   0.0 <= box.x <= F64(width) - box.width and 0.0 <= box.y <= F64(height) - box.height

@@ -1,10 +1,7 @@
 // Saving: by several tabs at once, when the browser refuses, from the old save, and after damage.
 import json
 import test_tabs { BrowserTab, css, open_tab, wait }
-import ./helpers {
-  Work, do_work, experiment_count, hotel_opening, staged, stars, store_dossier, stored_dossier,
-  suspects, under_way, work_shown,
-}
+import ./helpers { Work, do_work, experiment_count, hotel_opening, staged, stars, store_dossier, stored_dossier, suspects, under_way, work_shown }
 import ./rules/cases
 import ./rules/dossier { Dossier }
 import ./rules/schedule { Schedule, trip }

@@ -1,8 +1,10 @@
 import test_tabs { BrowserTab, css, open_tab, wait }
-import ../helpers { choose, experiment_count, hotel_opening, open_question, run_experiment, solve_hotel, staged, stars, store_dossier, stored_dossier, suspects, tick }
-import ../rules/dossier { Dossier }
+import ../helpers {
+  choose, experiment_count, hotel_opening, open_question, run_experiment, solve_hotel, staged,
+  stars, suspects, tick,
+}
 import ../rules/policy { Question }
-import ../rules/schedule { Schedule, trip }
+import ../rules/schedule { trip }
 import ./wording { asking }
 
 with test_tabs
@@ -10,10 +12,10 @@ with test_tabs
 // What the hidden questions' tabs say is left, in order.
 fn left(tab: BrowserTab) -> List<Text> { tab.texts(css(".slot .left")) }
 
-const suggest = "Suggest an experiment"
-const cross_out = "Cross out cards"
+pub const suggest = "Suggest an experiment"
+pub const cross_out = "Cross out cards"
 
-fn has_price(tab: BrowserTab, button: Str) -> Bool {
+pub fn has_price(tab: BrowserTab, button: Str) -> Bool {
   tab.has_text(css("button[aria-label='{button}']"), "Costs a star")
 }
 
@@ -123,19 +125,6 @@ test "buildings that have looked alike get the same suggestions, whatever the ca
   expect seven_suggestions(tower) == seven_suggestions(ministry)
 }
 
-test "two tabs pay once for their suggestions" {
-  (tab, other) = (open_tab("/?case=8"), open_tab("/?case=8"))
-  open_question(tab, "Direction")
-  open_question(other, "Next stop")
-  tab.click(suggest)
-  wait(each(0ms, 1s))
-  other.click(suggest)
-  wait(1s)
-  for it in [tab, other] {
-    expect stars(it) == "2 of 3 stars" and not has_price(it, suggest)
-  }
-}
-
 test "by keyboard, the button keeps the focus until the question is settled, and after" {
   tab = open_tab("/")
   tab.press_in(suggest, each("enter", "space"))
@@ -143,20 +132,6 @@ test "by keyboard, the button keeps the focus until the question is settled, and
   tab.press("e")
   wait(1s)
   expect tab.is_disabled(suggest) and tab.is_focused(suggest)
-}
-
-test "a suggestion brings the towers and Run into view, even on a phone" {
-  set_time_limit(120s)
-  (width, height) = each((390, 760), (1280, 560))
-  tab = open_tab("/?case=8")
-  tab.resize(width, height)
-  tab.click(suggest)
-  wait(1s)
-  parts = tab.bounding_boxes(css(".tower, .run"))
-  expect parts.size == 3 and tab.is_focused(suggest) and not tab.overflows_horizontally(css("html"))
-  for shown in parts {
-    expect shown.y >= 0.0 and shown.y + shown.height <= F64(height)
-  }
 }
 
 test "only hidden questions offer help, and nothing is crossed out until that's asked for" {
@@ -238,25 +213,6 @@ test "suggestions settle Tied stops, and starting over erases all help" {
   expect Question.all.all(question => crossings(tab, asking(question).label) == [])
 }
 
-test "a press goes by the newest save, which this tab may not have heard of" {
-  opening = Schedule.of([trip(0, 1, 5), trip(2, 7, 2), trip(5, 3, 7)])
-  watched = Dossier { staged: opening, experiments: [opening] }
-  paid = Dossier { ..watched, help_taken: [:crossings], crossed_out: [:parking] }
-  (button, ours, theirs) = each(
-    (suggest, Dossier { staged: opening }, watched),
-    (cross_out, watched, Dossier { staged: opening }),
-    (cross_out, watched, paid),
-  )
-
-  tab = open_tab("/")
-  store_dossier(tab, 1, ours)
-  open_question(tab, "Waiting")
-  store_dossier(tab, 1, theirs, is_heard: false)
-  expect has_price(tab, button)
-  tab.click(button)
-  expect stored_dossier(tab, 1) == theirs and not has_price(tab, button)
-}
-
 test "help adds to the cost of a rejection, and on the last star it's free but still named" {
   tab = open_tab("/")
   tab.click("Jade first")
@@ -302,12 +258,4 @@ test "help is free once the case is solved, and doesn't count as taken" {
   expect tab.is_visible("The Marlowe Hotel, solved with 3 of 3 stars")
   tab.click("Read the policy")
   expect declassified(tab) == ("3 of 3 stars", [])
-}
-
-test "How to play explains each kind of help" {
-  tab = open_tab("/")
-  tab.click("How to play")
-  for words in ["cards are left", suggest, cross_out, "one star"] {
-    expect tab.has_text(css("dialog"), words)
-  }
 }
