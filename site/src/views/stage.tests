@@ -123,3 +123,12 @@ test "a difference in doors or passengers alone is told, and shows in the towers
   expect picture(tab, "#real") == parting.real
   expect picture(tab, "#theory") == parting.theory
 }
+
+test "a newcomer is told what to do, until they've run an experiment" {
+  tab = open_tab("/")
+  expect tab.is_visible("Why did the elevator do that?")
+  tab.click("Skip to the end")
+  tab.click("Back one tick")
+  tab.reload()
+  expect not tab.is_visible("Why did the elevator do that?")
+}

@@ -1,4 +1,4 @@
-import test_tabs { BrowserTab, css }
+import test_tabs { BrowserTab, css, open_tab }
 import ../helpers { open_long_replay, open_with_theory, tick }
 import ../rules/cases
 import ../rules/schedule { Guest, trip }
@@ -47,4 +47,28 @@ test "a crowd is made of just those who are out on the same floor, in either tow
   for tower in ["#real", "#theory"] {
     expect [1, 2, 3].map(floor => legible_at_exit(tab, tower, floor)) == ["BCFG", "E", "D"]
   }
+}
+
+test "the tower draws each car and passenger on the right floor" {
+  tab = open_tab("/")
+  tab.type("Tick", "4")
+
+  // Floor 1's slab is at 376, and each floor is 48 higher. Amber is on 3, and Jade is open on 7.
+  expect tab.texts(css("#real .dial-number")) == ["3", "7"]
+  expect tab.attribute(css("#real .car-amber .cab"), "style") == "transform: translateY(280px);"
+  expect tab.attribute(css("#real .car-jade .cab.open"), "style") == "transform: translateY(88px);"
+  expect tab.attribute(css("#real .guest-bea"), "style") == "transform: translate(122px, 279px);"
+  expect tab.attribute(css("#real .guest-cal"), "style") == "transform: translate(174px, 87px);"
+  expect tab.count(css("#real .doors.open")) == 1 and tab.count(css("#real .guest-dot.absent")) == 1
+}
+
+test "passengers show where they're going, queue apart, and end up there" {
+  tab = open_tab("/")
+  tab.type("Cal's tick", "0")
+  tab.type("Cal's floor", "1")
+  expect tab.texts(css("#real .destination")) == ["5", "2", "7"]
+  expect tab.attribute(css("#real .guest-bea"), "style") == "transform: translate(86px, 376px);"
+  expect tab.attribute(css("#real .guest-cal"), "style") == "transform: translate(73px, 376px);"
+  tab.click("Skip to the end")
+  expect tab.attribute(css("#real .guest-bea"), "style") == "transform: translate(210px, 184px);"
 }
