@@ -1,11 +1,12 @@
 #!/usr/bin/env python3
-"""Checks what the page tests can't, in the built site: what can be seen, and how long help takes.
+"""Checks by pixels, in the built site, that what matters can be seen.
 
 The page tests measure where shapes are, but can't see color or opacity. This takes a picture with
-a shape and without it, and counts the pixels that clearly changed. Their clock is simulated too, so
-this times the suggestions. And their clicks always follow a press, so this tries one that doesn't.
+a shape and without it, and counts the pixels that clearly changed.
 """
-import functools, http.server, json, os, shutil, signal, subprocess, sys, tempfile, threading, time
+import json
+
+from chromium import run_checks
 
 LEAST_CONTRAST = 32  # Of 255, in a pixel's red, green or blue.
 LEAST_PIXELS = 40  # About a third of a passenger.
@@ -33,62 +34,22 @@ COUNT_CHANGES = """async (pictures, least) => {
 }"""
 
 
-class Tab:
-    """A tab in Chromium, which takes the DevTools protocol on descriptors 3 and 4."""
-
-    def __init__(self, browser):
-        self.browser, self.session, self.unread = browser, {}, b""
-        target = self.call("Target.createTarget", url="about:blank")
-        self.session = self.call("Target.attachToTarget", flatten=True, **target)
-
-    def call(self, method, **params):
-        request = {"id": 1, "method": method, "params": params, **self.session}
-        self.browser.stdin.write(json.dumps(request).encode() + b"\0")
-        self.browser.stdin.flush()
-        while True:
-            while b"\0" not in self.unread:
-                self.unread += self.browser.stdout.read1() or sys.exit("Chromium has gone")
-            message, self.unread = self.unread.split(b"\0", 1)
-            if "id" in (reply := json.loads(message)):
-                return reply["result"]
-
-    def run(self, script):
-        reply = self.call("Runtime.evaluate", expression=script, awaitPromise=True)
-        assert "exceptionDetails" not in reply, reply
-        return reply["result"].get("value")
-
-    def on(self, selector, action):
-        """Waits for an element, and then calls a method or sets a property of it."""
-        element = f"document.querySelector({json.dumps(selector)})"
-        while not self.run(f"{element} != null"):
-            time.sleep(0.05)
-        self.run(f"{element}.{action}")
-
-    def picture(self):
-        self.run("new Promise(requestAnimationFrame).then(() => "
-                 "document.getAnimations().forEach(animation => animation.finish()))")
-        return self.call("Page.captureScreenshot")["data"]
-
-    def pixels_changed(self, selector, change="style.display = 'none'", undo="style.display = ''"):
-        self.on(selector, "tagName")
-        pictures = [self.picture()]
-        self.on(selector, change)
-        pictures.append(self.picture())
-        self.on(selector, undo)
-        return self.run(f"({COUNT_CHANGES})({json.dumps(pictures)}, {LEAST_CONTRAST})")
+def pixels_changed(tab, selector, change="style.display = 'none'", undo="style.display = ''"):
+    tab.on(selector, "tagName")
+    pictures = [tab.picture()]
+    tab.on(selector, change)
+    pictures.append(tab.picture())
+    tab.on(selector, undo)
+    return tab.run(f"({COUNT_CHANGES})({json.dumps(pictures)}, {LEAST_CONTRAST})")
 
 
-def check(tab, url):
+def check_pixels(tab):
     def expect_seen(selector, *change):
-        count = tab.pixels_changed(selector, *change)
+        count = pixels_changed(tab, selector, *change)
         assert count >= LEAST_PIXELS, f"{selector} shows in only {count} pixels"
 
-    tab.call("Emulation.setDeviceMetricsOverride", width=1280, height=800, deviceScaleFactor=1,
-             mobile=False)
-    saved = json.dumps(json.dumps([[1, DOSSIER]]))
-    tab.call("Page.enable")
-    tab.call("Page.addScriptToEvaluateOnNewDocument", source=f"localStorage.dossiers = {saved}")
-    tab.call("Page.navigate", url=url)
+    tab.store("dossiers", [[1, DOSSIER]])
+    tab.open_case(1)
     for _ in range(7):
         tab.on("[aria-label='Forward one tick']", "click()")
 
@@ -97,7 +58,7 @@ def check(tab, url):
                       ".guest-dot path"):
             expect_seen(f"{tower} {shape}")
         expect_seen(f"{tower} .car-amber .cab", "classList.remove('open')", "classList.add('open')")
-        assert tab.pixels_changed(f"{tower} .guest-eli") == 0, f"Eli shows too soon in {tower}"
+        assert pixels_changed(tab, f"{tower} .guest-eli") == 0, f"Eli shows too soon in {tower}"
 
     expect_seen("#timeline .floor-numbers")
 
@@ -118,67 +79,4 @@ def check(tab, url):
                     f"classList.add('{state}')")
 
 
-def check_speed(tab, url):
-    """Takes each question's suggestion while all 1,536 policies fit."""
-    tab.call("Page.navigate", url=f"{url}?case=8")
-    tab.on("[aria-current=page][href='?case=8']", "tagName")
-    for question in range(1, 8):
-        tab.on(f"[role=tab]:nth-of-type({question})", "click()")
-        tab.picture()
-        start = time.monotonic()
-        tab.on("[aria-label='Suggest an experiment']", "click()")
-        tab.run("new Promise(requestAnimationFrame)")
-        seconds = time.monotonic() - start
-        assert tab.run("document.querySelector('.offer p').textContent").startswith("Staged")
-        assert seconds < 1, f"the suggestion for question {question} took {seconds:.2f} s"
-
-
-def check_bare_click(tab, url):
-    """Moves on by a click that no press led up to, as a screen reader's may be."""
-    tab.call("Emulation.setDeviceMetricsOverride", width=390, height=760, deviceScaleFactor=1,
-             mobile=False)
-    solved = json.dumps(json.dumps({**DOSSIER, "is_solved": True}))
-    tab.run(f"localStorage['dossier/1'] = {solved}")
-    tab.call("Page.navigate", url=url)
-    tab.on("#read-policy", "focus()")
-    tab.on("#read-policy", "click()")
-    tab.on("dialog a", "click()")
-    tab.on("[aria-current=page][href='?case=2']", "tagName")
-    for _ in range(100):
-        if tab.run("scrollY == 0 && document.activeElement.matches('h1')"):
-            return
-        time.sleep(0.05)
-    sys.exit("a bare click on Next building didn't end at the building's name")
-
-
-def main():
-    program = os.environ.get("CHROME_PATH") or os.environ.get("CHROME") or next(
-        filter(shutil.which, ("chromium", "chromium-browser", "google-chrome")), None)
-    if not program:
-        with open(os.environ["SKIP_FILE"], "w") as reason:
-            return reason.write("There's no Chromium.")
-
-    signal.signal(signal.SIGALRM, lambda *_: sys.exit("the page didn't get there in two minutes"))
-    signal.alarm(120)
-    files = functools.partial(http.server.SimpleHTTPRequestHandler, directory=os.environ["SITE"])
-    server = http.server.ThreadingHTTPServer(("127.0.0.1", 0), files)
-    threading.Thread(target=server.serve_forever, daemon=True).start()
-
-    with tempfile.TemporaryDirectory(ignore_cleanup_errors=True) as profile:
-        flags = ["--headless", "--remote-debugging-pipe", f"--user-data-dir={profile}"]
-        if os.geteuid() == 0:
-            flags.append("--no-sandbox")  # Chromium has none for root. It loads only this site.
-        browser = subprocess.Popen(["sh", "-c", 'exec "$@" 3<&0 4>&1 >/dev/null', "sh", program, *flags],
-                                   stdin=subprocess.PIPE, stdout=subprocess.PIPE,
-                                   stderr=subprocess.DEVNULL)
-        try:
-            tab, url = Tab(browser), f"http://127.0.0.1:{server.server_port}/"
-            check(tab, url)
-            check_speed(tab, url)
-            check_bare_click(tab, url)
-        finally:
-            browser.terminate()
-            browser.wait()
-
-
-main()
+run_checks(check_pixels)
