@@ -1,6 +1,6 @@
 // The game as a whole, played through the page.
 import test_tabs { css, open_tab }
-import ./helpers { choose, stage_trips, suspects }
+import ./helpers { choose, run_experiment, stage_trips, suspects, tick }
 import ./rules/cases
 import ./rules/schedule { trip }
 import ./views/wording { asking, face_of }
@@ -13,6 +13,16 @@ test "a call in the tick when a car empties comes too soon for it to forget its 
   stage_trips(tab, [trip(0, 2, 3), trip(called, 2, 1), trip(called, 4, 7)])
   tab.type("Tick", "{called + 1}")
   expect tab.has_text(css(".commentary"), amber)
+}
+
+test "the longest wait that's known, which README.md gives, is 62 ticks" {
+  tab = open_tab("/?case=2210")
+  run_experiment(tab, [
+    trip(1, 7, 1), trip(8, 6, 1), trip(11, 1, 7), trip(7, 7, 3), trip(1, 5, 1), trip(8, 2, 7),
+  ])
+
+  expect tick(tab) == "Tick 71" and suspects(tab) == "2 of 1,536 policies fit what you've seen"
+  expect tab.texts(css("li.guest-fay small")) == ["Waited 62 ticks for Jade, out at tick 68"]
 }
 
 test "random use breaks nothing" {

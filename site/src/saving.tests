@@ -1,7 +1,10 @@
 // Saving: by several tabs at once, when the browser refuses, from the old save, and after damage.
 import json
 import test_tabs { BrowserTab, css, open_tab, wait }
-import ./helpers { Work, do_work, experiment_count, hotel_opening, staged, stars, store_dossier, stored_dossier, suspects, under_way, work_shown }
+import ./helpers {
+  Work, do_work, experiment_count, hotel_opening, staged, stars, store_dossier, stored_dossier,
+  suspects, under_way, work_shown,
+}
 import ./rules/cases
 import ./rules/dossier { Dossier }
 import ./rules/schedule { Schedule, trip }
@@ -257,4 +260,19 @@ test "an old save is either shown, or reported and then kept aside" {
   tab.click("Add a passenger")
   expect tab.stored(:local, "dossiers.unread") == if is_shown { none } else { some(text) }
   expect tab.count(css(".alert")) == 0
+}
+
+test "a damaged old save costs nothing in a building that has its own key" {
+  tab = open_tab("/?case=2")
+  tab.click("Skip to the end")
+  tab.store(:local, "dossiers", "null")
+  tab.reload()
+  expect tab.texts(css(".alert")) == [
+    "Your saved progress couldn't be read, so every building starts afresh. Playing will replace it.",
+  ]
+  expect experiment_count(tab) == 1 and suspects(tab) == "6 of 8 policies fit what you've seen"
+
+  tab.click("Add a passenger")
+  expect tab.count(css(".alert")) == 0 and experiment_count(tab) == 1
+  expect tab.stored(:local, "dossiers") is none and tab.stored(:local, "dossiers.unread") == "null"
 }

@@ -49,3 +49,19 @@ test "starting over erases just what its question names" {
     expect (word, left != before[i].1) == (word, question.contains(word))
   }
 }
+
+test "starting over brings back the opening passengers, and can't be undone" {
+  tab = open_tab("/")
+  for step in ["Remove Bea", "Start this case over", "Start over"] { tab.click(step) }
+  expect staged(tab) == hotel_opening and tab.is_disabled("Undo")
+}
+
+test "going Back from the question of starting over erases nothing" {
+  tab = open_tab("/")
+  for step in ["Skip to the end", "Pell & Daughters", "Start this case over"] { tab.click(step) }
+  expect tab.count(css("dialog")) == 1
+  tab.back()
+  wait(1s)
+  expect tab.texts(css("h1")) == ["The Marlowe Hotel"] and tab.count(css("dialog")) == 0
+  expect experiment_count(tab) == 1
+}

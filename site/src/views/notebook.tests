@@ -1,5 +1,8 @@
 import test_tabs { BrowserTab, css, open_tab, wait }
-import ../helpers { choose, hotel_opening, marked_ticks, open_long_replay, open_with_theory, run_experiment, staged, suspects, tick, traced_floors }
+import ../helpers {
+  choose, experiment_count, hotel_opening, marked_ticks, open_long_replay, open_with_theory,
+  run_experiment, staged, suspects, tick, traced_floors,
+}
 import ../rules/cases
 import ../rules/schedule { trip }
 
@@ -16,6 +19,23 @@ test "an experiment counts once it has been watched to the end, and only once" {
   tab.click("Replay")
   wait(10s)
   expect tab.texts(css(".yield")) == ["Ruled out 6"]
+}
+
+test "an experiment is kept when the real replay ends, though the theory's goes on" {
+  tab = open_tab("/")
+  tab.click("Amber first")
+  choose(tab, "Waiting", "The lobby")
+  for now in 1..=21 {
+    tab.click("Forward one tick")
+    expect tick(tab) == "Tick {now}"
+    expect tab.texts(css(".run")) == [if now < 21 { "Run" } else { "Replay" }]
+    if now < 18 {
+      expect experiment_count(tab) == 0 and suspects(tab) == "8 of 8 policies fit what you've seen"
+    } else {
+      expect tab.texts(css(".yield, .fit")) == ["Ruled out 6", "Parts at tick 11"]
+      expect suspects(tab) == "2 of 8 policies fit what you've seen"
+    }
+  }
 }
 
 test "each entry says what it ruled out, and whether the theory explains it" {

@@ -1,7 +1,8 @@
 import test_tabs { css, open_tab, wait }
-import ../helpers { is_on_screen, solve_hotel, store_dossier }
+import ../helpers { is_on_screen, open_with_theory, solve_hotel, store_dossier }
 import ../rules/cases
 import ../rules/dossier { Dossier }
+import ../rules/schedule { Schedule }
 
 with test_tabs
 
@@ -46,4 +47,19 @@ test "every way on from Declassified ends at the top of the page, on the buildin
   wait(1s)
   expect tab.count(css("dialog")) == 0 and tab.has_text(css("h1"), name)
   expect tab.bounding_box(css(".brand")).y == top and tab.is_focused(css("h1"))
+}
+
+test "Next building passes over those that are solved, and goes round to the first from a tower" {
+  tab = open_tab("/?case=3")
+  for number in [3, 4] {
+    store_dossier(tab, number, Dossier { staged: Schedule(), is_solved: true })
+  }
+
+  for step in ["Read the policy", "Next building"] { tab.click(step) }
+  expect tab.texts(css("h1")) == ["The Bijou Picture Palace"] and tab.address() == "/?case=5"
+  tab.close()
+
+  other = open_with_theory(1234, cases.numbered(1234).real)
+  for step in ["Submit theory", "Next building"] { other.click(step) }
+  expect other.texts(css("h1")) == ["The Marlowe Hotel"]
 }

@@ -1,7 +1,7 @@
 // Placing and moving passengers on the timeline, by mouse and by finger.
 import random
 import test_tabs { BoundingBox, BrowserTab, css, open_blank_tab, wait }
-import ../helpers { hotel_opening, open_with_theory, stage_trips, staged }
+import ../helpers { hotel_opening, open_with_theory, stage_trips, staged, tick }
 import ../rules/policy { Policy }
 import ../rules/schedule { Guest, Trip, trip }
 
@@ -111,6 +111,40 @@ test "dragging moves a passenger or their destination, as one step to undo" {
   expect staged(tab) == ["Bea 0: 1 to 5", "Cal 2: 7 to 4", "Dot 11: 5 to 7"]
   for _ in 0..2 { tab.click("Undo") }
   expect staged(tab) == hotel_opening
+}
+
+test "an arrowhead can't be dropped on its own floor, but a badge on the destination turns the trip" {
+  hand = each(Hand.mouse, Hand.finger)
+  tab = open_for(hand)
+  drag(tab, hand, middle(drawn(tab, :cal, "path")), cell(2, 7))
+  expect staged(tab) == hotel_opening and tab.is_disabled("Undo")
+
+  drag(tab, hand, cell(0, 1), cell(3, 5))
+  expect staged(tab) == ["Bea 3: 5 to 1"] + hotel_opening[1..]
+  tab.click("Undo")
+  expect staged(tab) == hotel_opening and tab.is_disabled("Undo")
+}
+
+test "a click on a passenger pauses the replay, and changes nothing" {
+  tab = open_for(:mouse)
+  tab.click("Run")
+  wait(1100ms)
+  click(tab, :mouse, cell(5, 3))
+  wait(2s)
+  expect tick(tab) == "Tick 2" and tab.is_visible("Run")
+  expect staged(tab) == hotel_opening and tab.is_disabled("Undo")
+}
+
+test "a second finger can't take a drag over, or start another" {
+  tab = open_for(:finger)
+  put_down(tab, :finger, cell(5, 3))
+  slide(tab, :finger, cell(7, 5))
+  tab.finger_down(chart, x_of(0), y_of(1), finger: 2)
+  tab.finger_move(chart, x_of(1), y_of(3), finger: 2)
+  tab.finger_up(finger: 2)
+  expect staged(tab) == hotel_opening
+  lift(tab, :finger)
+  expect staged(tab) == hotel_opening[..2] + ["Dot 7: 5 to 7"]
 }
 
 test "Escape during a drag puts the passenger back" {
