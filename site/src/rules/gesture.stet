@@ -5,7 +5,7 @@ pub data Cell { tick: CallTick, floor: Floor }
 
 // What the pointer has hold of. A newcomer who was clicked into place, and not dragged, is
 // `undecided` until a second click gives their destination.
-pub type Grip = newcomer | undecided | body(Trip) | arrow(Trip)
+pub type Grip = newcomer | undecided | badge(Trip) | arrowhead(Trip)
 
 pub data Gesture { guest: Guest, grip: Grip, start: Cell, now: Cell }
 
@@ -16,8 +16,8 @@ pub fn Gesture.trip(self) -> Trip? {
       if @now.floor == @start.floor { return none }
       Trip { tick: @start.tick, from: @start.floor, to: @now.floor }
     }
-    :body(held) => Trip { ..held.starting_on(@now.floor), tick: @now.tick }
-    :arrow(held) => if @now.floor == held.from { held } else { held.ending_on(@now.floor) }
+    :badge(held) => Trip { ..held.starting_on(@now.floor), tick: @now.tick }
+    :arrowhead(held) => if @now.floor == held.from { held } else { held.ending_on(@now.floor) }
   }
 }
 

@@ -1,9 +1,9 @@
-// Placing and moving passengers on the timeline, by mouse and by finger.
 import random
 import test_tabs { BoundingBox, BrowserTab, css, open_blank_tab, wait }
 import ../helpers { hotel_opening, open_with_theory, stage_trips, staged, tick }
 import ../rules/policy { Policy }
 import ../rules/schedule { Guest, Trip, trip }
+import ./handles { Part }
 
 with test_tabs
 
@@ -58,10 +58,15 @@ fn drag(tab: BrowserTab, hand: Hand, from: (F64, F64), to: (F64, F64)) -> ignora
   (after.x, after.y) != (before.x, before.y)
 }
 
-// Where the browser has drawn a passenger's ".body" or their arrowhead's "path", on the timeline.
-fn drawn(tab: BrowserTab, guest: Guest, part: Str) -> BoundingBox {
+table selector_of(part: Part) -> Str {
+  :badge     => ".disc"
+  :arrowhead => "path"
+}
+
+// Where the browser has drawn a passenger's badge or arrowhead, on the timeline.
+fn drawn(tab: BrowserTab, guest: Guest, part: Part) -> BoundingBox {
   origin = tab.bounding_box(chart)
-  box = tab.bounding_box(css(".token.guest-{guest.name} {part}"))
+  box = tab.bounding_box(css(".token.guest-{guest.name} {selector_of(part)}"))
   BoundingBox { ..box, x: box.x - origin.x, y: box.y - origin.y }
 }
 
@@ -116,7 +121,7 @@ test "dragging moves a passenger or their destination, as one step to undo" {
 test "an arrowhead can't be dropped on its own floor, but a badge on the destination turns the trip" {
   hand = each(Hand.mouse, Hand.finger)
   tab = open_for(hand)
-  drag(tab, hand, middle(drawn(tab, :cal, "path")), cell(2, 7))
+  drag(tab, hand, middle(drawn(tab, :cal, :arrowhead)), cell(2, 7))
   expect staged(tab) == hotel_opening and tab.is_disabled("Undo")
 
   drag(tab, hand, cell(0, 1), cell(3, 5))
@@ -194,7 +199,7 @@ test "in a crowd of any size, a passenger moves just as far as they're dragged" 
     (crowd - 1, 0.0, 9.0),
   ] {
     guest = Guest.all[index]
-    center = middle(drawn(tab, guest, ".body"))
+    center = middle(drawn(tab, guest, :badge))
     (x, y) = (center.0 + dx, center.1 + dy)
     for (ticks, floors) in [(0, 0), (-2, 1)] {
       // A hand also slips a little, here away from the middle.
@@ -257,7 +262,7 @@ test "among arrowheads that overlap, a drag changes the trip of the one that was
   stage_trips(tab, trips[..4])
   before = staged(tab)
   for i in [1, 0, 2, 3] {
-    pressed = middle(drawn(tab, Guest.all[i], "path"))
+    pressed = middle(drawn(tab, Guest.all[i], :arrowhead))
     drag(tab, hand, pressed, (pressed.0, y_of(3)))
     var expected = copy before
     expected[i] = "{Guest.all[i].title} 2: {7 - i} to 3"
@@ -267,7 +272,7 @@ test "among arrowheads that overlap, a drag changes the trip of the one that was
 
   // In a crowd of six, all that shows of Bea's arrowhead is a strip down its left side.
   stage_trips(tab, trips)
-  (crowd, head) = (staged(tab), drawn(tab, :bea, "path"))
+  (crowd, head) = (staged(tab), drawn(tab, :bea, :arrowhead))
   for (across, down) in [(1.0, 0.5), (3.0, 1.0), (3.5, 5.0), (5.5, 6.0), (5.5, 9.0)] {
     drag(tab, hand, (head.x + across, head.y + down), (head.x + across, y_of(2)))
     expect staged(tab) == ["Bea 2: 7 to 2"] + crowd[1..]
@@ -281,21 +286,21 @@ test "a badge and an arrowhead side by side are told apart, and a near miss take
   tab = open_for(hand, address: "/?case=8")
   stage_trips(tab, [trip(2, 3, 5), trip(2, 6, 3), trip(2, 1, 2), trip(2, 7, 6)])
   others: List<Text> = ["Dot 2: 1 to 2", "Eli 2: 7 to 6"]
-  drag(tab, hand, middle(drawn(tab, :bea, ".body")), cell(6, 2))
+  drag(tab, hand, middle(drawn(tab, :bea, :badge)), cell(6, 2))
   expect staged(tab) == ["Bea 6: 2 to 5", "Cal 2: 6 to 3"] + others
 
   tab.click("Undo")
-  drag(tab, hand, middle(drawn(tab, :cal, "path")), cell(2, 1))
+  drag(tab, hand, middle(drawn(tab, :cal, :arrowhead)), cell(2, 1))
   expect staged(tab) == ["Bea 2: 3 to 5", "Cal 2: 6 to 1"] + others
 
   for name in ["Cal", "Dot", "Eli"] { tab.click("Remove {name}") }
-  (x, y) = middle(drawn(tab, :bea, "path"))
+  (x, y) = middle(drawn(tab, :bea, :arrowhead))
   drag(tab, hand, (x + 7.0, y), (x + 7.0, y_of(7)))
   expect staged(tab) == ["Bea 2: 3 to 7"]
 }
 
 // A badge or an arrowhead, as the browser has drawn it.
-data Shape { guest: Guest, trip: Trip, is_badge: Bool, box: BoundingBox }
+data Shape { guest: Guest, trip: Trip, part: Part, box: BoundingBox }
 
 // In the order that they're painted, so that each hides those before it.
 fn shapes_drawn(tab: BrowserTab, trips: [Trip]) -> List<Shape> {
@@ -304,8 +309,8 @@ fn shapes_drawn(tab: BrowserTab, trips: [Trip]) -> List<Shape> {
   for i, journey in trips {
     guest = Guest.all[i]
     expect tab.count(css(".token:nth-child({i + 1} of .token).guest-{guest.name}")) == 1
-    for (is_badge, part) in [(false, "path"), (true, ".body")] {
-      shapes.push(Shape { guest, trip: journey, is_badge, box: drawn(tab, guest, part) })
+    for part in [Part.arrowhead, Part.badge] {
+      shapes.push(Shape { guest, trip: journey, part, box: drawn(tab, guest, part) })
     }
   }
 
@@ -316,7 +321,7 @@ fn shapes_drawn(tab: BrowserTab, trips: [Trip]) -> List<Shape> {
 fn Shape.covers(self, x: F64, y: F64, margin: F64) -> Bool {
   center = middle(@box)
   (across, down) = ((x - center.0).abs(), y - center.1)
-  if @is_badge {
+  if @part == :badge {
     return (across * across + down * down).sqrt() < @box.width / 2.0 + margin
   }
 
@@ -333,7 +338,7 @@ fn plainly_meant(shapes: [Shape], x: F64, y: F64) -> Shape? {
 
   [near] = shapes.filter(shape => shape.covers(x, y, 4.5)) else return none
   is_in_reach = (x - middle(near.box).0).abs() + (y - middle(near.box).1).abs() < 8.0
-  if is_in_reach and not near.is_badge and near.covers(x, y, 3.0) { near } else { none }
+  if is_in_reach and near.part == :arrowhead and near.covers(x, y, 3.0) { near } else { none }
 }
 
 test "in any crowd, a drag moves the badge or arrowhead that shows under it, and nothing else" {
@@ -355,20 +360,19 @@ test "in any crowd, a drag moves the badge or arrowhead that shows under it, and
     box = shapes[rng.below(shapes.size)].box
     x = box.x - 3.0 + rng.float() * (box.width + 6.0)
     y = box.y - 3.0 + rng.float() * (box.height + 6.0)
-    Shape { guest, trip: held, is_badge, .. } = plainly_meant(shapes, x, y) else continue
+    Shape { guest, trip: held, part, .. } = plainly_meant(shapes, x, y) else continue
     presses += 1
 
-    floor = if is_badge { held.from } else { held.to }
+    floor = if part == :badge { held.from } else { held.to }
     if hand == :mouse {
       slide(tab, hand, (x, y))
-      part = if is_badge { ".body" } else { "path" }
       expect tab.count(css(".aimed")) == 1
-        and tab.count(css(".guest-{guest.name} .aimed {part}")) == 1
+        and tab.count(css(".guest-{guest.name} .aimed {selector_of(part)}")) == 1
     }
 
     drag(tab, hand, (x, y), (x, y + y_of(6) - y_of(floor)))
     var expected = copy before
-    (from, to) = if is_badge { (6, held.to) } else { (held.from, 6) }
+    (from, to) = if part == :badge { (6, held.to) } else { (held.from, 6) }
     expected[Int(guest)] = "{guest.title} {held.tick}: {from} to {to}"
     expect staged(tab) == expected
     tab.press("ctrl+z")

@@ -1,23 +1,17 @@
 // Floors against ticks: the staged passengers, and the path that each car has taken so far.
 import page
-import ../rules/gesture { Cell }
 import ../rules/scene { Journey }
 import ../rules/schedule { Passenger, last_call_tick, lobby, top_floor }
 import ../state/desk
 import ../state/playback
-import ../state/pointer
 import ./layout { eye_level, ground_level, margin, picture_height, roof_height, slab, tick_x }
+import ./pointer
 import ./tokens { Tokens }
 import ./traces { Traces }
 
 const least_columns = 22
 
 pub view Timeline() {
-  var hovered: Cell? = none
-
-  // How far from the middle of their cell a passenger was picked up. In a crowd they overhang it.
-  var offset = (0.0, 0.0)
-
   live columns = max(least_columns, playback.last_tick + 1)
   live playhead_x = tick_x(playback.tick)
 
@@ -29,43 +23,17 @@ pub view Timeline() {
     Window.scroll("timeline", max(0, @playhead_x + 3 * layout.tick_width - visible), 0)
   }
 
-  fn press(event: PointerEvent) {
-    if event.button != 0 or pointer.is_down { return }
-    @offset = if pointer.gesture is some(held) and held.grip is :body(_) | :arrow(_) {
-      (event.x - F64(tick_x(held.start.tick)), event.y - F64(eye_level(held.start.floor)))
-    } else {
-      (0.0, 0.0)
-    }
-
-    if pointer.gesture is none and not layout.is_stageable(event.x, event.y) { return }
-    if pointer.gesture is none and event.touch {
-      pointer.touch(event.id, dragged_to(event))
-    } else {
-      pointer.press(event.id, dragged_to(event))
-    }
-  }
-
-  fn dragged_to(event: PointerEvent) -> Cell {
-    layout.nearest_cell(event.x - @offset.0, event.y - @offset.1)
-  }
-
-  fn move(event: PointerEvent) {
-    pointer.move(event.id, dragged_to(event))
-    cell = layout.nearest_cell(event.x, event.y)
-    @hovered = if layout.is_stageable(event.x, event.y) and not event.touch { cell } else { none }
-  }
-
   <div id="timeline">
     <svg
       width={margin + @columns * layout.tick_width}
       height={picture_height}
       role="img"
       aria-label="Timeline of floors against ticks"
-      on.pointerdown={press(event)}
-      on.pointermove={move(event)}
+      on.pointerdown={pointer.press(event, :chart)}
+      on.pointermove={pointer.move(event)}
       on.pointerup={pointer.release(event.id)}
       on.pointercancel={pointer.cancel()}
-      on.pointerleave={@hovered = none}
+      on.pointerleave={pointer.leave()}
     >
       <Grid columns={@columns}/>
       if playback.seen_parting is some(parted) { <Parting tick={parted.tick}/> }
@@ -93,7 +61,7 @@ pub view Timeline() {
         d="M 0 {ground_level} V {roof_height} l -5 -7 h 10 l -5 7"
         style.transform="translateX({@playhead_x}px)"
       />
-      <Tokens hovered={@hovered}/>
+      <Tokens/>
     </svg>
     <FloorNumbers/>
   </div>

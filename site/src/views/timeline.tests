@@ -24,7 +24,7 @@ test "a passenger's wait runs from their call until they board" {
 test "a passenger stands at their tick and floor, and points to their destination" {
   tab = open_tab("/")
   expect tab.attribute(css(".token.guest-cal"), "transform") == "translate(97 0)"
-  expect tab.attribute(css(".token.guest-cal .body"), "cy") == "64"
+  expect tab.attribute(css(".token.guest-cal .disc"), "cy") == "64"
   expect tab.attribute(css(".token.guest-cal path"), "d") == "M 0 304 l 5.5 -10 h -11 Z"
 }
 
@@ -42,8 +42,8 @@ test "passengers in one cell are fanned out, so that each can be seen and dragge
   tab.type("Cal's floor", "1")
   expect tab.attribute(css(".token.guest-bea"), "transform") == "translate(31 0)"
   expect tab.attribute(css(".token.guest-cal"), "transform") == "translate(43 0)"
-  expect tab.attribute(css(".token.guest-bea .body"), "cy") == "344"
-  expect tab.attribute(css(".token.guest-cal .body"), "cy") == "360"
+  expect tab.attribute(css(".token.guest-bea .disc"), "cy") == "344"
+  expect tab.attribute(css(".token.guest-cal .disc"), "cy") == "360"
 }
 
 test "the floor numbers stay in sight beside their rows, however far the timeline has scrolled" {

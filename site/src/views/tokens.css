@@ -1,10 +1,10 @@
 .token, .newcomer { fill: var(--guest); }
 .token line { stroke: var(--guest); stroke-width: 1.5; opacity: 0.8; pointer-events: none; }
-.body { stroke: var(--card); }
+.disc { stroke: var(--card); }
 text { fill: #0a1020; font-size: 12px; font-weight: 700; text-anchor: middle; }
 
 /* A finger drags these, and scrolls anywhere else. Chromium ignores touch-action on what's inline. */
-.grip { display: block; cursor: grab; touch-action: none; }
+.handle { display: block; cursor: grab; touch-action: none; }
 .tokens:hover .aimed { filter: drop-shadow(0 0 4px var(--guest)); }
 .reach { fill: transparent; }
 

@@ -1,34 +1,12 @@
-// The passengers on the timeline. A press on one starts a gesture, and then bubbles up to the
-// timeline, which follows the pointer from there.
-import page
+// Draws the passengers on the timeline, and anyone who is being placed there.
 import ../rules/gesture { Cell }
 import ../rules/schedule { Guest, Passenger, lobby, top_floor }
 import ../state/desk
-import ../state/pointer
 import ./handles { Arrow, Handle, arrowhead_width }
 import ./layout { eye_level, tick_x }
+import ./pointer
 
-pub view Tokens(hovered: Cell?) {
-  var aimed: Handle? = none
-
-  // The event's target only says that someone is near. One passenger's reach can cover another,
-  // and a browser sends a finger's press to whatever it finds likeliest.
-  fn aim(event: PointerEvent) {
-    chart = page.rect("#timeline svg") else return
-    @aimed = handles.nearest(desk.staged, event.client_x - chart.x, event.client_y - chart.y)
-  }
-
-  fn grab(event: PointerEvent) {
-    if event.button != 0 { return }
-    aim(event)
-    Handle { passenger, part } = @aimed else return
-    Passenger { guest, trip } = passenger
-    match part {
-      :badge => pointer.grab(guest, :body(trip), Cell { tick: trip.tick, floor: trip.from })
-      :arrowhead => pointer.grab(guest, :arrow(trip), Cell { tick: trip.tick, floor: trip.to })
-    }
-  }
-
+pub view Tokens() {
   if pointer.gesture is some(held) {
     if held.grip is :newcomer | :undecided {
       for floor in lobby..=top_floor if floor != held.start.floor {
@@ -41,16 +19,16 @@ pub view Tokens(hovered: Cell?) {
       }
       if held.trip() is none { <Newcomer guest={held.guest} cell={held.start}/> }
     }
-  } else if hovered is some(cell) and desk.staged.free_guest() is some(guest) {
+  } else if pointer.hovered is some(cell) and desk.staged.free_guest() is some(guest) {
     <Newcomer class="ghostly" guest={guest} cell={cell}/>
   }
-  <g class="tokens" on.pointermove={aim(event)}>
+  <g class="tokens" on.pointermove={pointer.aim(event)}>
     for passenger in pointer.preview.passengers {
       <Token
         passenger={passenger}
         arrow={handles.arrow_of(pointer.preview, passenger)}
-        aimed={@aimed}
-        on.pointerdown={grab(event)}
+        aimed={pointer.aimed}
+        on.pointerdown={pointer.press(event, :passenger)}
       />
     }
   </g>
@@ -60,18 +38,18 @@ pub view Tokens(hovered: Cell?) {
 view Token(passenger: Passenger, arrow: Arrow, aimed: Handle?, ...g) {
   <g class="token guest-{passenger.guest.name}" transform="translate({arrow.x} 0)" ...>
     <line y1={arrow.start} y2={arrow.tip + arrow.back}/>
-    <g class="grip" class.aimed={aimed == Handle { passenger, part: :arrowhead }}>
+    <g class="handle" class.aimed={aimed == Handle { passenger, part: :arrowhead }}>
       <circle class="reach" cy={arrow.tip + arrow.back / 2} r="9"/>
       <path d="M 0 {arrow.tip} l {arrowhead_width / 2.0} {arrow.back} h {-arrowhead_width} Z"/>
     </g>
-    <g class="grip" class.aimed={aimed == Handle { passenger, part: :badge }}>
+    <g class="handle" class.aimed={aimed == Handle { passenger, part: :badge }}>
       <Badge guest={passenger.guest} y={arrow.start}/>
     </g>
   </g>
 }
 
 view Badge(guest: Guest, y: Int) {
-  <circle class="body" cy={y} r={handles.badge_radius} stroke-width={handles.badge_outline}/>
+  <circle class="disc" cy={y} r={handles.badge_radius} stroke-width={handles.badge_outline}/>
   <text y={y + 4}>{guest.initial()}</text>
 }
 
