@@ -1,6 +1,10 @@
 // Which schedule a rejection shows: an experiment from the notebook, or else a fresh one.
 import test_tabs { BrowserTab, css, open_tab, wait }
-import ./helpers { already_rules_out, choose, choose_wrong_favorite, experiment_count, marked_ticks, open_question, open_with_theory, run_experiment, sketched, stage_trips, staged, stars, submit_wrong_parking, suspects, tick, told }
+import ./helpers {
+  already_rules_out, choose, choose_wrong_favorite, experiment_count, marked_ticks, open_question,
+  open_with_theory, run_experiment, sketched, stage_trips, staged, stars, submit_wrong_parking,
+  suspects, tick, told,
+}
 import ./rules/cases
 import ./rules/policy { Card }
 import ./rules/schedule { Trip, trip }

@@ -1,7 +1,10 @@
 // What a rejection and the help do when another tab saves the same building. What that does to
 // Undo is in state/staging.tests.
 import test_tabs { BrowserTab, css, open_tab, wait }
-import ./helpers { already_rules_out, choose, choose_wrong_favorite, experiment_count, open_question, run_experiment, stars, store_dossier, stored_dossier, submit_wrong_parking, tick, told, traced_floors }
+import ./helpers {
+  already_rules_out, choose, choose_wrong_favorite, experiment_count, open_question, run_experiment,
+  stars, store_dossier, stored_dossier, submit_wrong_parking, tick, told, traced_floors,
+}
 import ./rules/cases
 import ./rules/dossier { Dossier }
 import ./rules/policy { Card }

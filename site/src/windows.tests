@@ -1,6 +1,9 @@
 // What fits on the screen, and what is brought into view, in windows of every size.
 import test_tabs { BrowserTab, css, open_tab, wait }
-import ./helpers { already_rules_out, choose, choose_wrong_favorite, is_on_screen, run_experiment, submit_wrong_parking, tick, told }
+import ./helpers {
+  already_rules_out, choose, choose_wrong_favorite, is_on_screen, run_experiment,
+  submit_wrong_parking, tick, told,
+}
 import ./rules/schedule { trip }
 import ./views/rejected { rejections, submit_theory }
 

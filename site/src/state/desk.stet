@@ -5,8 +5,8 @@ import ../rules/cases { CaseNumber }
 import ../rules/dossier { Dossier }
 import ../rules/evidence
 import ../rules/hints
-import ../rules/narration
 import ../rules/policy { Card, Policy, Question }
+import ../rules/prediction { predict }
 import ../rules/schedule { Schedule }
 import ../rules/verdict { Verdict }
 import ./archive { archive }
@@ -28,15 +28,8 @@ pub live staged = @dossier.staged
 pub live real_replay = building.replay(@case.real, @staged)
 
 pub live theory = @dossier.theory(@case)
-pub live theory_replay = @theory.map(policy => building.replay(policy, @staged))
+pub live prediction = @theory.map(policy => predict(policy, @staged, @real_replay))
 pub live cards_missing = @case.hidden.count(question => @dossier.card(question) is none)
-
-// Where and how the theory parts from the real thing, on the staged schedule.
-pub live parting = if @theory_replay is some(other) {
-  narration.parting(@staged, @real_replay, other)
-} else {
-  none
-}
 
 pub live experiments = @dossier.experiments
 pub live suspects_left = evidence.suspects_left(@case.real, @case.suspects(), @experiments)

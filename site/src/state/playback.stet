@@ -8,12 +8,12 @@ var position: Size = 0
 pub var is_playing = false
 var pauses_at_parting = false
 
-pub live last_tick = max(desk.real_replay.last_tick(), desk.theory_replay?.last_tick() else 0)
+pub live last_tick = max(desk.real_replay.last_tick(), desk.prediction?.replay.last_tick() else 0)
 pub live tick = min(@position, @last_tick)
 pub live is_at_end = @tick == @last_tick
 
 // A parting is only pointed out once the playhead has reached it.
-pub live seen_parting = if desk.parting is some(parted) and parted.tick <= @tick {
+pub live seen_parting = if desk.prediction?.parting is some(parted) and parted.tick <= @tick {
   parted
 } else {
   none

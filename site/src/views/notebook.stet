@@ -2,7 +2,7 @@
 import icons { Icon }
 import widgets/dialog
 import ../rules/building
-import ../rules/narration
+import ../rules/prediction { predict }
 import ../rules/schedule { Schedule }
 import ../state/desk
 import ../state/playback
@@ -48,12 +48,7 @@ action start_over() {
 
 view Entry(number: Int, schedule: Schedule, ruled_out: Int) {
   live seen = building.replay(desk.case.real, schedule)
-  live expected = desk.theory.map(theory => building.replay(theory, schedule))
-  live parting = if @expected is some(other) {
-    narration.parting(schedule, @seen, other)
-  } else {
-    none
-  }
+  live predicted = desk.theory.map(theory => predict(theory, schedule, @seen))
 
   fn open() {
     staging.stage(schedule)
@@ -64,14 +59,14 @@ view Entry(number: Int, schedule: Schedule, ruled_out: Int) {
   <li>
     <button class="plain" aria-current={schedule == desk.staged} on.click={open()}>
       <b>"Experiment {number}"</b>
-      <Sketch schedule={schedule} seen={@seen} expected={@expected} parting={@parting}/>
+      <Sketch schedule={schedule} seen={@seen} predicted={@predicted}/>
       <span class="yield">
         if ruled_out == 0 { "Nothing new" } else { "Ruled out {ruled_out.with_commas()}" }
       </span>
-      if @parting is some(parted) {
+      if @predicted?.parting is some(parted) {
         <span class="fit mismatch"><Icon name={icons.split}/>"Parts at tick {parted.tick}"</span>
         <span class="difference">{parted.sentence}</span>
-      } else if @expected is not none {
+      } else if @predicted is not none {
         <span class="fit match"><Icon name={icons.check}/>"Fits your theory"</span>
       }
     </button>

@@ -1,5 +1,8 @@
 import test_tabs { BrowserTab, css, open_tab, wait }
-import ../helpers { choose, experiment_count, hotel_opening, open_question, run_experiment, solve_hotel, staged, stars, suspects, tick }
+import ../helpers {
+  choose, experiment_count, hotel_opening, open_question, run_experiment, solve_hotel, staged,
+  stars, suspects, tick,
+}
 import ../rules/policy { Question }
 import ../rules/schedule { trip }
 import ./wording { asking }

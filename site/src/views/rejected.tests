@@ -1,5 +1,8 @@
 import test_tabs { BrowserTab, css, open_tab, wait }
-import ../helpers { marked_ticks, open_with_theory, picture, sketched, staged, submit_wrong_parking, tick, tower, traced_floors }
+import ../helpers {
+  marked_ticks, open_with_theory, picture, sketched, staged, submit_wrong_parking, tick, tower,
+  traced_floors,
+}
 import ../rules/cases { CaseNumber }
 import ../rules/policy { Card }
 

@@ -1,5 +1,5 @@
 // The timeline in miniature: what was seen on a schedule, and what a theory expected.
-import ../rules/narration { Parting }
+import ../rules/prediction { Prediction }
 import ../rules/scene { Replay }
 import ../rules/schedule { Schedule, lobby, top_floor }
 import ./layout { Columns, eye_level, ground_level, roof_height }
@@ -15,11 +15,10 @@ const number_size = 32
 pub view Sketch(
   schedule: Schedule,
   seen: Replay,
-  expected: Replay?,
-  parting: Parting?,
+  predicted: Prediction?,
   is_numbered: Bool = false,
 ) {
-  live until = max(seen.last_tick(), expected?.last_tick() else 0)
+  live until = max(seen.last_tick(), predicted?.replay.last_tick() else 0)
   live gutter = if is_numbered { number_size } else { 0 }
   live width = if is_numbered { 640 } else { 500 }
 
@@ -34,9 +33,9 @@ pub view Sketch(
     for floor in lobby..=top_floor {
       <line class="floor" x1={@gutter} x2={@width} y1={eye_level(floor)} y2={eye_level(floor)}/>
     }
-    if is_numbered { <Numbers columns={@columns} marked={parting?.tick}/> }
-    if parting is some(parted) { <Mark tick={parted.tick} columns={@columns}/> }
-    if expected is some(replay) {
+    if is_numbered { <Numbers columns={@columns} marked={predicted?.parting?.tick}/> }
+    if predicted?.parting is some(parted) { <Mark tick={parted.tick} columns={@columns}/> }
+    if predicted?.replay is some(replay) {
       <Traces class="theory" replay={replay} until={@until} columns={@columns}/>
     }
     <Traces class="real" replay={seen} until={@until} columns={@columns}/>

@@ -53,8 +53,8 @@ pub fn bring_into_view() {
 }
 
 view Blueprint() {
-  if desk.theory_replay is some(replay) {
-    <Tower title="Your theory" schedule={desk.staged} scene={replay.at(playback.tick)}/>
+  if desk.prediction is some(predicted) {
+    <Tower title="Your theory" schedule={desk.staged} scene={predicted.replay.at(playback.tick)}/>
   } else {
     <EmptyTower/>
     <p class="vacancy">

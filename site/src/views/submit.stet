@@ -3,8 +3,8 @@ import icons { Icon }
 import router
 import widgets/dialog
 import ../rules/building
-import ../rules/narration
 import ../rules/policy { Policy, Question }
+import ../rules/prediction { predict }
 import ../rules/verdict { Counterexample }
 import ../state/desk
 import ../state/playback
@@ -79,8 +79,8 @@ pub view Submit() {
 
 view Rejected(theory: Policy, shown: Counterexample, on.close, on.watch) {
   live seen = building.replay(desk.case.real, shown.schedule)
-  live expected = building.replay(theory, shown.schedule)
-  live parted = narration.parting(shown.schedule, @seen, @expected)
+  live predicted = predict(theory, shown.schedule, @seen)
+  live parted = @predicted.parting
     else panic("a theory is rejected only where it parts from the real thing")
 
   // The stage plays the player's cards, and while this is open only another tab can change them.
@@ -114,8 +114,7 @@ view Rejected(theory: Policy, shown: Counterexample, on.close, on.watch) {
     <Sketch
       schedule={shown.schedule}
       seen={@seen}
-      expected={@expected}
-      parting={@parted}
+      predicted={@predicted}
       is_numbered={true}
     />
     <Legend class="key" symbols={[:line, :band, :stop]}/>

@@ -48,8 +48,8 @@ pub view Timeline() {
         />
       </clipPath>
       <g clip-path="url(#played)">
-        if desk.theory_replay is some(replay) {
-          <Traces class="theory" replay={replay} until={playback.tick}/>
+        if desk.prediction is some(predicted) {
+          <Traces class="theory" replay={predicted.replay} until={playback.tick}/>
         }
         for i, passenger in desk.staged.passengers {
           <Wait passenger={passenger} journey={desk.real_replay.journey(i, playback.tick)}/>
