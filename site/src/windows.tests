@@ -5,7 +5,7 @@ import ./helpers {
   submit_wrong_parking, tick, told,
 }
 import ./rules/schedule { trip }
-import ./views/rejected { rejections, submit_theory }
+import ./views/rejected { submit_theory, wrong_theories }
 
 with test_tabs
 
@@ -42,7 +42,7 @@ test "watching a rejection brings the towers and the remarks into view, even on 
 
 test "long remarks end in view too, even if the towers already were" {
   set_time_limit(120s)
-  tab = submit_theory(rejections[each(6, 7)])
+  tab = submit_theory(wrong_theories[each(6, 7)])
   tab.resize(390, 640)
   watch_in_window(tab, 390, 640)
 }
@@ -86,7 +86,7 @@ const windows: List<(Int, Int)> = [
 test "in a window of any shape, the wordiest rejections can be watched whole" {
   set_time_limit(120s)
   (width, height) = windows[each(0..windows.size)]
-  tab = submit_theory(rejections[each(5, 6)])
+  tab = submit_theory(wrong_theories[each(5, 6)])
   tab.resize(width, height)
   watch_in_window(tab, width, height)
 }

@@ -5,7 +5,7 @@ import ./evidence
 import ./hints
 import ./policy { Card, Policy, Question }
 import ./schedule { Schedule }
-import ./verdict { Verdict, inspect, judge }
+import ./verdict { Reply, inspect, judge }
 
 part promises
 
@@ -79,7 +79,7 @@ pub fn Dossier.record(edit self, schedule: Schedule) {
 }
 
 // Sending in the same wrong theory again costs nothing, and nor does anything once it's solved.
-pub fn Dossier.submit(edit self, real: Policy, theory: Policy) -> Verdict {
+pub fn Dossier.submit(edit self, real: Policy, theory: Policy) -> Reply {
   claim result == inspect(real, theory, old @experiments)
 
   // The notebook has no say in whether a theory is accepted, or in what it costs.

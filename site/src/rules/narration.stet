@@ -45,8 +45,8 @@ pub fn describe(schedule: Schedule, scene: Scene) -> Text {
   sentences.join(" ")
 }
 
-// Where a theory first parts from the real thing, and how. Only `parting` makes one, so the page
-// never has the tick without the sentence.
+// Where a theory first parts from the real thing, and how. Only `parting_at` makes one, so the
+// page never has the tick without the sentence.
 pub type Parting { pub readonly tick: Size, pub readonly sentence: Text }
 
 pub fn parting(schedule: Schedule, real: Replay, theory: Replay) -> Parting? {
@@ -56,7 +56,16 @@ pub fn parting(schedule: Schedule, real: Replay, theory: Replay) -> Parting? {
     none => every tick: Size { real.at(tick) == theory.at(tick) }
   }
 
-  tick = try first_difference(real, theory)
+  parting_at(schedule, real, theory, try first_difference(real, theory))
+}
+
+// For a caller that already knows where the replays first differ.
+pub fn parting_at(schedule: Schedule, real: Replay, theory: Replay, tick: Size) -> Parting {
+  proved require real.at(tick) != theory.at(tick)
+  proved require every earlier in 0..tick { real.at(earlier) == theory.at(earlier) }
+  claim result.tick == tick
+    and is_true_of(result.sentence, schedule, real.at(tick), theory.at(tick))
+
   sentence = contrast(schedule, real.at(tick), theory.at(tick))
     else panic("scenes that differ have a contrast")
   Parting { tick, sentence }
@@ -64,7 +73,7 @@ pub fn parting(schedule: Schedule, real: Replay, theory: Replay) -> Parting? {
 
 // The sentence names a car or a passenger that the scenes disagree about, and gives first what's
 // real and then what the theory has.
-spec fn is_true_of(sentence: Str, schedule: Schedule, real: Scene, theory: Scene) -> Bool {
+pub spec fn is_true_of(sentence: Str, schedule: Schedule, real: Scene, theory: Scene) -> Bool {
   (any car: CarName {
     real.cab(car) != theory.cab(car)
       and sentence

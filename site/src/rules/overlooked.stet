@@ -9,24 +9,57 @@ spec fn can_serve(real: Policy, theory: Policy, schedule: Schedule) -> Bool {
   }
 }
 
+// All that the inspector sends back with a wrong theory.
+pub data Rejection {
+  theory: Policy,
+  schedule: ShortSchedule,
+  // The schedule's number in the notebook, if that's where the inspector found it.
+  experiment: Size?,
+  seen: Replay,
+  expected: Replay,
+  parting: Parting,
+}
+
+// A Verdict is the judge's, who knows nothing of the notebook. This is what the player is told.
+pub type Reply = accepted | rejected(Rejection)
+
+spec fn Rejection.counterexample(self) -> Counterexample {
+  Counterexample { schedule: @schedule, tick: @parting.tick }
+}
+
 // The judge alone decides whether a theory is wrong. The notebook only changes how that's shown.
-pub fn inspect(real: Policy, theory: Policy, experiments: [Schedule]) -> Verdict {
+pub fn inspect(real: Policy, theory: Policy, experiments: [Schedule]) -> Reply {
   claim terminates
   claim never panics
   claim (result is :accepted) == (judge(real, theory) is :accepted)
 
   // Wherever its schedule comes from, a rejection is short and names the first difference.
-  claim if result is :rejected(shown) {
+  claim if result is :rejected(rejection) {
+    shown = rejection.counterexample()
     1 <= shown.schedule.size() <= 3 and shown.tick <= 8 and parts_at(real, theory, shown)
+  }
+
+  // It has this theory's replay beside the real one, and its sentence is true of them.
+  claim if result is :rejected(shown) {
+    (tick, sentence) = (shown.parting.tick, shown.parting.sentence)
+    shown.theory == theory
+      and shown.seen == replay(real, shown.schedule)
+      and shown.expected == replay(theory, shown.schedule)
+      and narration.is_true_of(
+        sentence,
+        shown.schedule,
+        shown.seen.at(tick),
+        shown.expected.at(tick),
+      )
   }
 
   // It's the first experiment that can serve, or else the judge's own rejection.
   claim if result is :rejected(shown) {
     match shown.experiment {
       some(number) => experiments.get(number - 1) == shown.schedule
-        and rulebook.floors_differ(real, theory, shown.schedule, shown.tick)
+        and rulebook.floors_differ(real, theory, shown.schedule, shown.parting.tick)
         and every earlier in experiments[..number - 1] { not can_serve(real, theory, earlier) }
-      none => result == judge(real, theory)
+      none => judge(real, theory) == :rejected(shown.counterexample())
         and every schedule in experiments { not can_serve(real, theory, schedule) }
     }
   }
@@ -35,11 +68,20 @@ pub fn inspect(real: Policy, theory: Policy, experiments: [Schedule]) -> Verdict
   for at, schedule in experiments {
     if try_experiment(real, theory, schedule) is some(shown) {
       proof rulebook.needs_a_passenger(real, theory, schedule, shown.tick)
-      return :rejected(Counterexample { ..shown, experiment: at + 1 })
+      return :rejected(write_up(real, theory, shown, at + 1))
     }
   }
 
-  :rejected(fresh)
+  :rejected(write_up(real, theory, fresh, none))
+}
+
+fn write_up(real: Policy, theory: Policy, shown: Counterexample, experiment: Size?) -> Rejection {
+  proved require parts_at(real, theory, shown)
+
+  schedule = shown.schedule
+  (seen, expected) = (replay(real, schedule), replay(theory, schedule))
+  parting = narration.parting_at(schedule, seen, expected, shown.tick)
+  Rejection { theory, schedule, experiment, seen, expected, parting }
 }
 
 // An experiment has to be as short and as plain as the judge's own schedules are. A sketch doesn't

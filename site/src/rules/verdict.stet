@@ -1,9 +1,10 @@
 // Judges a theory by how it behaves. The judge never compares cards: it can only reject a theory by
 // producing a short schedule on which the theory and the real controller look different.
 import ./building { replay }
+import ./narration { Parting }
 import ./policy { CarName, Policy, all_policies, copies }
 import ./rulebook
-import ./scene { Scene, first_difference }
+import ./scene { Replay, Scene, first_difference }
 import ./schedule { Schedule, trip }
 
 part decisive
@@ -14,8 +15,7 @@ const last_short_tick = 8
 
 pub type ShortSchedule = Schedule where it.size() <= max_short_passengers
 
-// `experiment` is the schedule's number in the notebook, if that's where the inspector found it.
-pub data Counterexample { schedule: ShortSchedule, tick: Size, experiment: Size? = none }
+pub data Counterexample { schedule: ShortSchedule, tick: Size }
 
 pub type Verdict = accepted | rejected(Counterexample)
 
@@ -77,9 +77,6 @@ pub fn judge(real: Policy, theory: Policy) -> Verdict {
     }
   }
 
-  // Its own schedules are never passed off as the player's.
-  claim if result is :rejected(shown) { shown.experiment is none }
-
   // A player who has found the real policy is never told that they're wrong.
   claim if theory == real { result is :accepted }
 
@@ -89,7 +86,6 @@ pub fn judge(real: Policy, theory: Policy) -> Verdict {
   var best: Counterexample? = none
   for at, probe in probes {
     invariant if best is some(kept) { kept.tick <= 8 and parts_at(real, theory, kept) }
-    invariant if best is some(kept) { kept.experiment is none }
     invariant best is not none or every tried in probes[..at] {
       every tick in 0..=last_short_tick { rulebook.look_alike(real, theory, tried, tick) }
     }
@@ -126,7 +122,6 @@ fn try_schedule(real: Policy, theory: Policy, schedule: ShortSchedule) -> Counte
 fn simplify(real: Policy, theory: Policy, found: Counterexample) -> Counterexample {
   proved require parts_at(real, theory, found)
   claim parts_at(real, theory, result)
-  claim if found.experiment is none { result.experiment is none }
 
   var simplest = found
   for passenger in reverse found.schedule.passengers {

@@ -84,13 +84,18 @@ const hotel = Policy { favorite: :jade, parking: :middle }
 // The number of the experiment that a rejection names, and its tick.
 fn named(real: Policy, theory: Policy, notebook: [List<Trip>]) -> (Size, Size)? {
   experiments = notebook.map(trips => Schedule.of(trips))
-  outcome = inspect(real, theory, experiments)
-  if outcome is :rejected(shown) and shown.experiment is some(number) {
-    expect shown.schedule == experiments[number - 1] and theory != real
-    return (number, shown.tick)
+  :rejected(shown) = inspect(real, theory, experiments) else {
+    expect judge(real, theory) is :accepted
+    return none
   }
 
-  expect outcome == judge(real, theory)
+  (schedule, tick) = (shown.schedule, shown.parting.tick)
+  if shown.experiment is some(number) {
+    expect schedule == experiments[number - 1] and theory != real
+    return (number, tick)
+  }
+
+  expect judge(real, theory) == :rejected(Counterexample { schedule, tick })
   none
 }
 

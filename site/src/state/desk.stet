@@ -8,7 +8,7 @@ import ../rules/hints
 import ../rules/policy { Card, Policy, Question }
 import ../rules/prediction { predict }
 import ../rules/schedule { Schedule }
-import ../rules/verdict { Verdict }
+import ../rules/verdict { Reply }
 import ./archive { archive }
 import ./staging
 
@@ -80,7 +80,7 @@ pub fn has_theory(theory: Policy) -> Bool {
   change(it => it.theory(open_case) == theory)
 }
 
-pub fn submit(theory: Policy) -> Verdict {
+pub fn submit(theory: Policy) -> Reply {
   real = @case.real
   change(it => it.submit(real, theory))
 }

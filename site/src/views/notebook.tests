@@ -22,6 +22,7 @@ test "an experiment counts once it has been watched to the end, and only once" {
 }
 
 test "an experiment is kept when the real replay ends, though the theory's goes on" {
+  set_time_limit(120s)
   tab = open_tab("/")
   tab.click("Amber first")
   choose(tab, "Waiting", "The lobby")

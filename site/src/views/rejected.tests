@@ -29,7 +29,7 @@ test "a rejection gives a short schedule, and plays it up to the difference" {
 }
 
 // A theory that's right apart from its `mistakes`, and all that its rejection should show.
-pub data Rejection {
+pub data WrongTheory {
   tower: CaseNumber,
   mistakes: List<Card>,
   witnesses: List<Text>,
@@ -41,8 +41,8 @@ pub data Rejection {
 
 // Trying every pair of policies showed that the judge names a car's floor, with the doors open in
 // either tower or in neither, or else Amber's doors. stage.tests has the other kinds of difference.
-pub const rejections: List<Rejection> = [
-  Rejection {
+pub const wrong_theories: List<WrongTheory> = [
+  WrongTheory {
     tower: 2386,
     mistakes: [:parking(:stays)],
     witnesses: ["Bea calls at tick 0, from 6 to 5."],
@@ -51,7 +51,7 @@ pub const rejections: List<Rejection> = [
     real: "Amber shut on 2, Jade shut on 4, Bea out on 5",
     theory: "Amber shut on 2, Jade shut on 5, Bea out on 5",
   },
-  Rejection {
+  WrongTheory {
     tower: 2112,
     mistakes: [:dispatch(:closest), :favorite(:amber)],
     witnesses: ["Bea calls at tick 0, from 2 to 1."],
@@ -60,7 +60,7 @@ pub const rejections: List<Rejection> = [
     real: "Amber shut on 2, Jade shut on 5, Bea waiting on 2",
     theory: "Amber open on 2, Jade shut on 6, Bea in Amber",
   },
-  Rejection {
+  WrongTheory {
     tower: 1536,
     mistakes: [:dispatch(:least_busy), :favorite(:jade)],
     witnesses: ["Bea calls at tick 0, from 2 to 1."],
@@ -69,7 +69,7 @@ pub const rejections: List<Rejection> = [
     real: "Amber open on 2, Jade shut on 6, Bea in Amber",
     theory: "Amber shut on 2, Jade shut on 5, Bea waiting on 2",
   },
-  Rejection {
+  WrongTheory {
     tower: 2300,
     mistakes: [:on_the_way(:anyone)],
     witnesses: ["Bea calls at tick 0, from 3 to 7.", "Cal calls at tick 2, from 4 to 2."],
@@ -78,7 +78,7 @@ pub const rejections: List<Rejection> = [
     real: "Amber shut on 5, Jade shut on 6, Bea in Amber, Cal waiting on 4",
     theory: "Amber open on 4, Jade shut on 6, Bea in Amber, Cal in Amber",
   },
-  Rejection {
+  WrongTheory {
     tower: 1536,
     mistakes: [:on_the_way(:same_way)],
     witnesses: ["Bea calls at tick 0, from 7 to 5.", "Cal calls at tick 3, from 6 to 7."],
@@ -87,7 +87,7 @@ pub const rejections: List<Rejection> = [
     real: "Amber shut on 2, Jade open on 6, Bea in Jade, Cal in Jade",
     theory: "Amber shut on 2, Jade shut on 5, Bea in Jade, Cal waiting on 6",
   },
-  Rejection {
+  WrongTheory {
     tower: 1920,
     mistakes: [:stop_tie(:lower)],
     witnesses: [
@@ -100,7 +100,7 @@ pub const rejections: List<Rejection> = [
     real: "Amber shut on 3, Jade shut on 4, Bea waiting on 3, Cal waiting on 1, Dot in Amber",
     theory: "Amber shut on 1, Jade shut on 4, Bea waiting on 3, Cal waiting on 1, Dot in Amber",
   },
-  Rejection {
+  WrongTheory {
     tower: 1124,
     mistakes: [:on_the_way(:anyone)],
     witnesses: [
@@ -113,7 +113,7 @@ pub const rejections: List<Rejection> = [
     real: "Amber open on 3, Jade shut on 3, Bea waiting on 2, Cal in Amber, Dot waiting on 4",
     theory: "Amber open on 3, Jade open on 4, Bea waiting on 2, Cal in Amber, Dot in Jade",
   },
-  Rejection {
+  WrongTheory {
     tower: 1700,
     mistakes: [:on_the_way(:express)],
     witnesses: ["Cal calls at tick 3, from 1 to 4.", "Dot calls at tick 6, from 3 to 6."],
@@ -124,32 +124,31 @@ pub const rejections: List<Rejection> = [
   },
 ]
 
-pub fn submit_theory(rejection: Rejection) -> BrowserTab {
-  var theory = cases.numbered(rejection.tower).real
-  for card in rejection.mistakes { theory = theory.playing(card) }
-  tab = open_with_theory(rejection.tower, theory)
+pub fn submit_theory(wrong: WrongTheory) -> BrowserTab {
+  var theory = cases.numbered(wrong.tower).real
+  for card in wrong.mistakes { theory = theory.playing(card) }
+  tab = open_with_theory(wrong.tower, theory)
   tab.click("Submit theory")
   tab
 }
 
 test "each kind of rejection is told, sketched and then played up to its difference" {
   set_time_limit(120s)
-  rejection = rejections[each(0..rejections.size)]
-  tab = submit_theory(rejection)
-  expect tab.texts(css(".witnesses li")) == rejection.witnesses
-  expect tab.texts(css(".finding")) == ["At tick {rejection.tick}, {rejection.finding}"]
-  expect rejection.real.starts_with(sketched(tab, ".real", rejection.tick))
-  expect rejection.theory.starts_with(sketched(tab, ".theory", rejection.tick))
-  expect marked_ticks(tab, "dialog") == [rejection.tick]
+  wrong = wrong_theories[each(0..wrong_theories.size)]
+  tab = submit_theory(wrong)
+  expect tab.texts(css(".witnesses li")) == wrong.witnesses
+  expect tab.texts(css(".finding")) == ["At tick {wrong.tick}, {wrong.finding}"]
+  expect wrong.real.starts_with(sketched(tab, ".real", wrong.tick))
+  expect wrong.theory.starts_with(sketched(tab, ".theory", wrong.tick))
+  expect marked_ticks(tab, "dialog") == [wrong.tick]
 
   tab.click("Watch it happen")
   expect tab.is_visible("Pause")
   wait(5s)
-  expect tick(tab) == "Tick {rejection.tick}" and not tab.is_visible("Pause")
-  expect tab.texts(css(".comparison"))
-    == ["They part at tick {rejection.tick}. {rejection.finding}"]
-  expect picture(tab, "#real") == rejection.real
-  expect picture(tab, "#theory") == rejection.theory
+  expect tick(tab) == "Tick {wrong.tick}" and not tab.is_visible("Pause")
+  expect tab.texts(css(".comparison")) == ["They part at tick {wrong.tick}. {wrong.finding}"]
+  expect picture(tab, "#real") == wrong.real
+  expect picture(tab, "#theory") == wrong.theory
 
   tab.click("Back one tick")
   expect picture(tab, "#real") == picture(tab, "#theory")

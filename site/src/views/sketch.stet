@@ -33,7 +33,9 @@ pub view Sketch(
     for floor in lobby..=top_floor {
       <line class="floor" x1={@gutter} x2={@width} y1={eye_level(floor)} y2={eye_level(floor)}/>
     }
-    if is_numbered { <Numbers columns={@columns} marked={predicted?.parting?.tick}/> }
+    if is_numbered {
+      <Numbers columns={@columns} marked={predicted?.parting?.tick}/>
+    }
     if predicted?.parting is some(parted) { <Mark tick={parted.tick} columns={@columns}/> }
     if predicted?.replay is some(replay) {
       <Traces class="theory" replay={replay} until={@until} columns={@columns}/>

@@ -2,10 +2,9 @@
 import icons { Icon }
 import router
 import widgets/dialog
-import ../rules/building
-import ../rules/policy { Policy, Question }
-import ../rules/prediction { predict }
-import ../rules/verdict { Counterexample }
+import ../rules/policy { Question }
+import ../rules/prediction { Prediction }
+import ../rules/verdict { Rejection, Reply }
 import ../state/desk
 import ../state/playback
 import ../state/staging
@@ -16,17 +15,12 @@ import ./stage
 import ./stars { Stars }
 import ./wording { asking, face_of, help_named }
 
-type Reply = solved | rejected(Policy, Counterexample)
-
 pub view Submit() {
   var reply: Reply? = none
 
   fn submit() {
     theory = desk.theory else return
-    match desk.submit(theory) {
-      :accepted => open(:solved)
-      :rejected(shown) => open(:rejected(theory, shown))
-    }
+    open(desk.submit(theory))
   }
 
   // The focus starts on a button at the dialog's end, and the browser scrolls down to that.
@@ -53,7 +47,7 @@ pub view Submit() {
     <Stars count={desk.dossier.stars()}/>
   </span>
   if desk.dossier.is_solved {
-    <button id="read-policy" class="small" on.click={open(:solved)}>"Read the policy"</button>
+    <button id="read-policy" class="small" on.click={open(:accepted)}>"Read the policy"</button>
   } else {
     <button id="submit" class="primary small" disabled={desk.theory is none} on.click={submit()}>
       <Icon name={icons.stamp}/>"Submit theory"
@@ -61,34 +55,30 @@ pub view Submit() {
   }
   match @reply {
     none => {}
-    some(:solved) => <Solved
+    some(:accepted) => <Solved
       on.close={dismiss()}
       on.leave={
         @reply = none
         briefing.bring_into_view()
       }
     />
-    some(:rejected(theory, shown)) => <Rejected
-      theory={theory}
-      shown={shown}
+    some(:rejected(rejection)) => <Rejected
+      rejection={rejection}
       on.close={dismiss()}
       on.watch={@reply = none}
     />
   }
 }
 
-view Rejected(theory: Policy, shown: Counterexample, on.close, on.watch) {
-  live seen = building.replay(desk.case.real, shown.schedule)
-  live predicted = predict(theory, shown.schedule, @seen)
-  live parted = @predicted.parting
-    else panic("a theory is rejected only where it parts from the real thing")
+view Rejected(rejection: Rejection, on.close, on.watch) {
+  live predicted = Prediction { replay: rejection.expected, parting: rejection.parting }
 
   // The stage plays the player's cards, and while this is open only another tab can change them.
-  live is_outdated = desk.theory != theory
+  live is_outdated = desk.theory != rejection.theory
 
   fn watch() {
-    if not desk.has_theory(theory) { return }
-    staging.stage(shown.schedule)
+    if not desk.has_theory(rejection.theory) { return }
+    staging.stage(rejection.schedule)
     playback.play_to_parting()
     stage.bring_into_view()
     on.watch()
@@ -97,14 +87,14 @@ view Rejected(theory: Policy, shown: Counterexample, on.close, on.watch) {
   <dialog.Dialog id="reply" class="reply" aria-label="Rejected" on.close={on.close()}>
     <h2 class="stamp rejected">"Rejected"</h2>
     <p class="source">
-      if shown.experiment is some(number) {
+      if rejection.experiment is some(number) {
         "Experiment {number} in your notebook already rules this theory out."
       } else {
         "The inspector tried your theory on this schedule, which is now in your notebook."
       }
     </p>
     <ul class="witnesses">
-      for passenger in shown.schedule.passengers {
+      for passenger in rejection.schedule.passengers {
         trip = passenger.trip
         <li class="guest-{passenger.guest.name}">
           <b>{passenger.guest.title}</b>" calls at tick {trip.tick}, from {trip.from} to {trip.to}."
@@ -112,13 +102,13 @@ view Rejected(theory: Policy, shown: Counterexample, on.close, on.watch) {
       }
     </ul>
     <Sketch
-      schedule={shown.schedule}
-      seen={@seen}
+      schedule={rejection.schedule}
+      seen={rejection.seen}
       predicted={@predicted}
       is_numbered={true}
     />
     <Legend class="key" symbols={[:line, :band, :stop]}/>
-    <p class="finding">"At tick {@parted.tick}, {@parted.sentence}"</p>
+    <p class="finding">"At tick {rejection.parting.tick}, {rejection.parting.sentence}"</p>
     if @is_outdated {
       <p class="alert warning" role="alert">"Your cards were changed in another tab."</p>
     }
