@@ -1,7 +1,7 @@
 // All that a player has done in one case. This is what's saved.
 import json { Json }
 import ./cases { Case }
-import ./evidence
+import ./evidence { deduce }
 import ./hints
 import ./policy { Card, Policy, Question }
 import ./schedule { Schedule }
@@ -144,34 +144,27 @@ fn Dossier.pay_for(edit self, help: Help) {
   if not @is_solved and not @help_taken.has(help) { @help_taken.push(help) }
 }
 
-fn Dossier.suspects_left(self, case: Case) -> List<List<Policy>> {
-  evidence.suspects_left(case.real, case.suspects(), @experiments)
-}
-
-// The policies that fit the whole notebook.
-fn Dossier.fitting(self, case: Case) -> List<Policy> { @suspects_left(case)[@experiments.size] }
-
 // Pays for a suggestion, unless the question is settled and there's none to give.
 pub fn Dossier.take_suggestion(edit self, case: Case, question: Question) -> Schedule? {
-  claim result == hints.suggestion(old @fitting(case), question)
+  claim result == hints.suggestion(deduce(case, old @experiments).fitting, question)
   claim self == Dossier { ..old self, help_taken: @help_taken }
   claim if result is none { self == old self } else { is_paid(old self, self, :suggestions) }
 
-  suggested = try hints.suggestion(@fitting(case), question)
+  suggested = try hints.suggestion(deduce(case, @experiments).fitting, question)
   @pay_for(:suggestions)
   suggested
 }
 
 // Pays to have a question's cards crossed out from now on, unless all of them are left.
 pub fn Dossier.cross_out(edit self, case: Case, question: Question) {
-  spec is_offered = hints.has_ruled_out_a_card(old @fitting(case), question)
+  spec is_offered = hints.has_ruled_out_a_card(deduce(case, old @experiments).fitting, question)
   claim self == Dossier { ..old self, help_taken: @help_taken, crossed_out: @crossed_out }
   claim if is_offered { is_paid(old self, self, :crossings) } else { self == old self }
   claim every other: Question {
     @crossed_out.has(other) == (old @crossed_out.has(other) or (other == question and is_offered))
   }
 
-  if not hints.has_ruled_out_a_card(@fitting(case), question) { return }
+  if not hints.has_ruled_out_a_card(deduce(case, @experiments).fitting, question) { return }
   @pay_for(:crossings)
   if not @crossed_out.has(question) { @crossed_out.push(question) }
 }

@@ -1,5 +1,6 @@
 // How much the player's experiments have ruled out.
 import ./building { replay }
+import ./cases { Case }
 import ./policy { Policy }
 import ./rulebook
 import ./scene { first_difference }
@@ -13,6 +14,20 @@ pub spec fn fits(real: Policy, suspect: Policy, schedule: Schedule) -> Bool {
 
 pub spec fn fits_all(real: Policy, suspect: Policy, experiments: [Schedule]) -> Bool {
   every schedule in experiments { fits(real, suspect, schedule) }
+}
+
+// What follows from a case's notebook. The page, the help and promises.stet all get it from
+// `deduce`.
+pub type Deductions {
+  // The suspects that there were at first, and then after each experiment.
+  pub readonly suspects_left: List<List<Policy>>,
+  // The last of those, which fit the whole notebook.
+  pub readonly fitting: List<Policy>,
+}
+
+pub fn deduce(case: Case, experiments: [Schedule]) -> Deductions {
+  rounds = suspects_left(case.real, case.suspects(), experiments)
+  Deductions { fitting: copy rounds[experiments.size], suspects_left: rounds }
 }
 
 // The suspects that look just like the real policy on a schedule.

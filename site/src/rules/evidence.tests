@@ -2,7 +2,7 @@ import ./cases
 import ./schedule { trip }
 
 fn counts_after(case: cases.Case, experiments: [Schedule]) -> List<Size> {
-  suspects_left(case.real, case.suspects(), experiments).map(left => left.size)
+  deduce(case, experiments).suspects_left.map(left => left.size)
 }
 
 test "the hotel's opening settles where the cars wait, and a call on 4 settles the favorite" {

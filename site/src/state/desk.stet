@@ -31,9 +31,9 @@ pub live theory = @dossier.theory(@case)
 pub live prediction = @theory.map(policy => predict(policy, @staged, @real_replay))
 pub live cards_missing = @case.hidden.count(question => @dossier.card(question) is none)
 
+// Deducing is slow, so it follows the notebook alone, and not the whole dossier.
 pub live experiments = @dossier.experiments
-pub live suspects_left = evidence.suspects_left(@case.real, @case.suspects(), @experiments)
-pub live fitting = @suspects_left[@suspects_left.size - 1]
+pub live deduced = evidence.deduce(@case, @experiments)
 
 task start_afresh {
   restart on @case.number
@@ -99,7 +99,7 @@ pub fn cross_out(question: Question) {
 // The experiment that ruled a card out, if the player has asked to be told.
 pub fn crossing(card: Card) -> Size? {
   if not @dossier.crossed_out.has(card.question()) { return none }
-  hints.ruled_out_after(@suspects_left, card)
+  hints.ruled_out_after(@deduced.suspects_left, card)
 }
 
 // Changes the open case's dossier, and saves it.

@@ -39,7 +39,7 @@ view Slot(question: Question) {
     class="slot"
     class.given={is_given(question)}
     class.unanswered={card_in_play(question) is none}
-    class.settled={not is_given(question) and hints.is_settled(desk.fitting, question)}
+    class.settled={not is_given(question) and hints.is_settled(desk.deduced.fitting, question)}
   >
     <small>
       if is_given(question) { <Icon name={icons.lock}/> }
@@ -50,7 +50,7 @@ view Slot(question: Question) {
     </b>
     if not is_given(question) {
       <span class="left">
-        "{hints.cards_left(desk.fitting, question)} of {cards_for(question).size} left"
+        "{hints.cards_left(desk.deduced.fitting, question)} of {cards_for(question).size} left"
       </span>
     }
   </span>

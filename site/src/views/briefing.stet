@@ -28,8 +28,8 @@ pub view Briefing() {
 }
 
 view Suspects() {
-  live total = desk.suspects_left[0].size
-  live left = desk.fitting.size
+  live total = desk.deduced.suspects_left[0].size
+  live left = desk.deduced.fitting.size
 
   // Each halving of the suspects fills the same length of the bar.
   live progress = 1.0 - F64(@left).ln() / F64(@total).ln()

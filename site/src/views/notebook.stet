@@ -25,7 +25,7 @@ pub view Notebook() {
         <Entry
           number={i + 1}
           schedule={desk.experiments[i]}
-          ruled_out={desk.suspects_left[i].size - desk.suspects_left[i + 1].size}
+          ruled_out={desk.deduced.suspects_left[i].size - desk.deduced.suspects_left[i + 1].size}
         />
       }
     </ol>

@@ -14,7 +14,7 @@ pub view Offers(question: Question) {
 
 view Suggest(question: Question) {
   var suggested: Schedule? = none
-  live is_settled = hints.is_settled(desk.fitting, question)
+  live is_settled = hints.is_settled(desk.deduced.fitting, question)
 
   fn suggest() {
     schedule = desk.take_suggestion(question) else return
@@ -42,7 +42,7 @@ view Suggest(question: Question) {
 
 view CrossOut(question: Question) {
   live crossed = cards_for(question).count(card => desk.crossing(card) is not none)
-  live are_all_left = not hints.has_ruled_out_a_card(desk.fitting, question)
+  live are_all_left = not hints.has_ruled_out_a_card(desk.deduced.fitting, question)
 
   <Offer
     help={:crossings}
