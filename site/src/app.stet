@@ -17,13 +17,10 @@ view Page() {
     if desk.is_lost {
       <p class="alert warning">"There's no building at that address, so here is the first one."</p>
     }
-    if desk.is_own_save_unreadable {
+    if desk.damage is some(damage) {
+      which = if damage == :this_building { "this building" } else { "every building" }
       <p class="alert warning">
-        "Your saved progress couldn't be read, so this building starts afresh. Playing will replace it."
-      </p>
-    } else if desk.is_shared_save_unreadable {
-      <p class="alert warning">
-        "Your saved progress couldn't be read, so every building starts afresh. Playing will replace it."
+        "Your saved progress couldn't be read, so {which} starts afresh. Playing will replace it."
       </p>
     }
     <Briefing/>

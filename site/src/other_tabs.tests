@@ -72,6 +72,14 @@ test "whatever another tab saves, and however late, only the rejected theory is 
   }
 }
 
+test "finding that the cards have gone saves nothing" {
+  tab = open_tab("/")
+  submit_wrong_parking(tab)
+  tab.store(:local, "dossier/1", none, is_heard: false)
+  tab.click("Watch it happen")
+  expect tab.is_visible(cards_changed) and tab.stored_keys(:local).is_empty()
+}
+
 test "another tab's experiment serves, and both tabs keep their notebook and crossings" {
   (first, second) = (open_tab("/"), open_tab("/"))
   for (from, to) in [(2, 3), (6, 7), (4, 3)] { run_experiment(first, [trip(0, from, to)]) }

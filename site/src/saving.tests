@@ -276,3 +276,24 @@ test "a damaged old save costs nothing in a building that has its own key" {
   expect tab.count(css(".alert")) == 0 and experiment_count(tab) == 1
   expect tab.stored(:local, "dossiers") is none and tab.stored(:local, "dossiers.unread") == "null"
 }
+
+test "a damaged old save is set aside by Try again too, once there's room" {
+  tab = open_tab("/")
+  tab.store(:local, "dossiers", "null")
+  tab.reload()
+  tab.set_storage_full(true)
+  tab.click("Remove Bea")
+  expect tab.count(css(".alert")) == 1 and tab.stored(:local, "dossiers") == "null"
+  tab.set_storage_full(false)
+  tab.click("Try again")
+  expect tab.count(css(".alert")) == 0 and tab.stored(:local, "dossiers.unread") == "null"
+}
+
+test "a building stays in the old save until something in it changes" {
+  tab = open_tab("/?case=2")
+  tab.store(:local, "dossiers", old_stories)
+  tab.click(css("b", text: "Experiment 1"))
+  expect tab.stored_keys(:local) == ["dossiers"]
+  tab.click("Own turf")
+  expect tab.stored_keys(:local) == ["dossier/2", "dossiers"]
+}

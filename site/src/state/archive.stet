@@ -10,72 +10,51 @@ import widgets/toasts
 import ../rules/dossier { Dossier }
 
 const prefix = "dossier/"
-const shared_key = "dossiers"
 
-// What's under a building's key. There's no dossier if the text can't be read.
+// What's under a building's key. There's no dossier if the text is damaged.
 data Save { text: Text, dossier: Dossier? }
 
-pub helper archive(on.outside_change) {
+// `on.save` runs at each try at saving, including the player's "Try again".
+pub helper archive(on.outside_change, on.save) {
   var saves = stored_saves(Map(), Map())
 
-  // Changes that the browser has refused. Each later save tries them again.
+  // Changes that the browser hasn't taken yet. Each later save tries them again.
   var unsaved = Map<Int, Dossier>()
-
-  // Earlier pages saved every building here. It stands in for those that have no key yet.
-  live shared = storage.slot(
-    shared_key,
-    Map<Int, Dossier>(),
-    shows_notice: false,
-    on.outside_change: on.outside_change(),
-  )
 
   live other_tabs = storage.watch(prefix, on.outside_change: read_again())
 
-  pub live is_shared_save_unreadable = @shared.is_unreadable
+  pub fn has(number: Int) -> Bool { @unsaved.has(number) or @saves.has(number) }
 
-  pub fn is_unreadable(number: Int) -> Bool {
+  pub fn is_damaged(number: Int) -> Bool {
     @saves.get(number) is some(save) and save.dossier is none
   }
 
   pub fn get(number: Int) -> Dossier? {
-    if @unsaved.get(number) is some(changed) { return changed }
-    if @saves.get(number) is some(save) { save.dossier } else { @shared.value.get(number) }
+    if @unsaved.get(number) is some(changed) { changed } else { @saves.get(number)?.dossier }
   }
 
-  // Changes a building's newest dossier, or `fresh` if it has none, and saves it.
-  pub fn change<R: Owned>(
-    number: Int,
-    fresh: Dossier,
-    make_change: pure fn(edit Dossier) -> R,
-  ) -> R {
-    read_again()
-    var changed = get(number) else fresh
-    result = make_change(edit changed)
-    if get(number) != changed { @unsaved[number] = changed }
-    save_changes()
-    result
-  }
-
-  fn read_again() {
-    @shared.read_again()
+  // Catches up with any save that this tab hasn't heard of yet.
+  pub fn read_again() {
     newest = stored_saves(@saves, @unsaved)
     if newest == @saves { return }
     @saves = newest
     on.outside_change()
   }
 
-  fn save_changes() {
+  pub fn save(number: Int, dossier: Dossier) {
+    @unsaved[number] = dossier
+    save_changes()
+  }
+
+  pub fn save_changes() {
     for number, changed in copy @unsaved {
-      if write(number, changed, @saves.get(number)) is some(save) {
-        @saves[number] = save
+      if write(number, changed, @saves.get(number)) is some(written) {
+        @saves[number] = written
         _ = @unsaved.swap_remove(number)
       }
     }
 
-    if @shared.is_unreadable and Storage.get(:local, shared_key) is some(text) {
-      if copy_aside(shared_key, text) { _ = Storage.set(:local, shared_key, none) }
-    }
-
+    on.save()
     if @unsaved.is_empty() { report_failure.stop() } else { report_failure() }
   }
 
@@ -111,15 +90,20 @@ fn stored_saves(known: Map<Int, Save>, unsaved: Map<Int, Dossier>) -> Map<Int, S
 
 // Gives none if the browser refuses, or if the key no longer holds `replaced`.
 fn write(number: Int, dossier: Dossier, replaced: Save?) -> Save? {
-  key = "{prefix}{number}"
-  if replaced is some(save) and save.dossier is none {
-    if not copy_aside(key, save.text) { return none }
+  (key, text) = ("{prefix}{number}", json.encode(dossier))
+  is_written = if replaced is some(save) and save.dossier is none {
+    set_aside(key, save.text, text)
+  } else {
+    Storage.set_if_unchanged(:local, key, replaced?.text, text)
   }
 
-  text = json.encode(dossier)
-  if not Storage.set_if_unchanged(:local, key, replaced?.text, text) { return none }
-  Save { text, dossier }
+  if is_written { Save { text, dossier } } else { none }
 }
 
-// Keeps a text that can't be read, before its key is used again.
-fn copy_aside(key: Str, text: Str) -> Bool { Storage.set(:local, "{key}.unread", text) }
+// Keeps a damaged text under another key, and only then gives its own key a new text, or none.
+// Returns false if the browser refuses, or if the key no longer holds the damaged one.
+pub fn set_aside(key: Str, damaged: Str, replacement: Str?) -> ignorable Bool {
+  Storage.set(:local, "{key}.unread", damaged)
+    and Storage.get(:local, key) == damaged
+    and Storage.set(:local, key, replacement)
+}

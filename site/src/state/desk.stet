@@ -9,13 +9,10 @@ import ../rules/policy { Card, Policy, Question }
 import ../rules/prediction { predict }
 import ../rules/schedule { Schedule }
 import ../rules/verdict { Reply }
-import ./archive { archive }
+import ./old_save { archive_with_old_save }
 import ./staging
 
-live saved = archive(on.outside_change: staging.follow_other_tab())
-
-pub live is_shared_save_unreadable = @saved.is_shared_save_unreadable
-pub live is_own_save_unreadable = @saved.is_unreadable(@case.number)
+live saved = archive_with_old_save(on.outside_change: staging.follow_other_tab())
 
 // The address names the case, as in ?case=3, so that Back works and a tower can be shared.
 live asked_for = router.query("case")
@@ -23,7 +20,9 @@ live found = CaseNumber.of(@asked_for?.to_int() else 0)
 pub live is_lost = @asked_for is not none and @found is none
 
 pub live case = cases.numbered(@found else 1)
-pub live dossier = @saved.get(@case.number) else Dossier { staged: @case.opening }
+pub live damage = @saved.damage(@case.number)
+live fresh = Dossier { staged: @case.opening }
+pub live dossier = @saved.get(@case.number) else @fresh
 pub live staged = @dossier.staged
 pub live real_replay = building.replay(@case.real, @staged)
 
@@ -61,11 +60,12 @@ pub fn open_random_tower() {
 }
 
 pub fn start_over() {
-  fresh = Dossier { staged: @case.opening }
-  change(it => it = copy fresh)
+  change(it => it = copy @fresh)
   staging.forget()
 }
 
+// Another tab may just have staged other passengers, and it's the ones that were watched that
+// count.
 pub fn record_experiment() {
   watched = copy @staged
   if not @experiments.has(watched) { change(it => it.record(watched)) }
@@ -76,25 +76,18 @@ pub fn choose(card: Card) { change(it => it.choose(card)) }
 // Whether the cards make this theory. It asks the newest save, which this tab may not have heard
 // of.
 pub fn has_theory(theory: Policy) -> Bool {
-  open_case = copy @case
-  change(it => it.theory(open_case) == theory)
+  @saved.read_again()
+  @theory == theory
 }
 
-pub fn submit(theory: Policy) -> Reply {
-  real = @case.real
-  change(it => it.submit(real, theory))
-}
+pub fn submit(theory: Policy) -> Reply { change(it => it.submit(@case.real, theory)) }
 
 // Help goes by the newest save too, so that nobody pays for what another tab has made useless.
 pub fn take_suggestion(question: Question) -> Schedule? {
-  open_case = copy @case
-  change(it => it.take_suggestion(open_case, question))
+  change(it => it.take_suggestion(@case, question))
 }
 
-pub fn cross_out(question: Question) {
-  open_case = copy @case
-  change(it => it.cross_out(open_case, question))
-}
+pub fn cross_out(question: Question) { change(it => it.cross_out(@case, question)) }
 
 // The experiment that ruled a card out, if the player has asked to be told.
 pub fn crossing(card: Card) -> Size? {
@@ -102,7 +95,11 @@ pub fn crossing(card: Card) -> Size? {
   hints.ruled_out_after(@deduced.suspects_left, card)
 }
 
-// Changes the open case's dossier, and saves it.
-pub fn change<R: Owned>(make_change: pure fn(edit Dossier) -> R) -> R {
-  @saved.change(@case.number, Dossier { staged: @case.opening }, make_change)
+// Changes the open case's newest dossier, which another tab may just have saved, and saves it.
+pub fn change<R: Owned>(make_change: fn(edit Dossier) -> R) -> R {
+  @saved.read_again()
+  var changed = copy @dossier
+  result = make_change(edit changed)
+  @saved.save(@case.number, changed)
+  result
 }
