@@ -1,6 +1,7 @@
 import widgets/dialog
 import widgets/toasts
 import widgets/tooltips
+import ./state/address
 import ./state/desk
 import ./state/keys
 import ./views/board { Board }
@@ -14,7 +15,7 @@ import ./views/stage { Stage }
 view Page() {
   <main class="dark" on.keydown={keys.press(event)}>
     <Masthead/>
-    if desk.is_lost {
+    if address.is_lost {
       <p class="alert warning">"There's no building at that address, so here is the first one."</p>
     }
     if desk.damage is some(damage) {

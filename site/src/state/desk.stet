@@ -1,7 +1,6 @@
 // The case that's open, the player's dossier on it, and what follows from those.
-import router
 import ../rules/building
-import ../rules/cases { CaseNumber }
+import ../rules/cases
 import ../rules/dossier { Dossier }
 import ../rules/evidence
 import ../rules/hints
@@ -9,18 +8,15 @@ import ../rules/policy { Card, Policy, Question }
 import ../rules/prediction { predict }
 import ../rules/schedule { Schedule }
 import ../rules/verdict { Reply }
+import ./address
 import ./old_save { archive_with_old_save }
 import ./staging
 
 live saved = archive_with_old_save(on.outside_change: staging.follow_other_tab())
 
-// The address names the case, as in ?case=3, so that Back works and a tower can be shared.
-live asked_for = router.query("case")
-live found = CaseNumber.of(@asked_for?.to_int() else 0)
-pub live is_lost = @asked_for is not none and @found is none
-
-pub live case = cases.numbered(@found else 1)
+pub live case = cases.numbered(address.case_number)
 pub live damage = @saved.damage(@case.number)
+
 live fresh = Dossier { staged: @case.opening }
 pub live dossier = @saved.get(@case.number) else @fresh
 pub live staged = @dossier.staged
@@ -55,17 +51,12 @@ pub live next_story: Int? = {
   }
 }
 
-pub fn open_random_tower() {
-  router.push("?case={cases.first_tower + Random.below(cases.tower_count)}")
-}
-
 pub fn start_over() {
   change(it => it = copy @fresh)
   staging.forget()
 }
 
-// Another tab may just have staged other passengers, and it's the ones that were watched that
-// count.
+// Keeps the passengers who were watched, even if another tab has just staged others.
 pub fn record_experiment() {
   watched = copy @staged
   if not @experiments.has(watched) { change(it => it.record(watched)) }

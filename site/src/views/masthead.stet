@@ -1,6 +1,7 @@
 // The title, and the way to every building.
 import icons { Icon }
 import ../rules/cases
+import ../state/address
 import ../state/desk
 import ../state/keys
 import ./stars { Stars }
@@ -19,7 +20,7 @@ pub view Masthead() {
         <FloorButton number={story.number} name={story.name}/>
       }
     </nav>
-    <button class="ghost small" aria-label="Random tower" on.click={desk.open_random_tower()}>
+    <button class="ghost small" aria-label="Random tower" on.click={address.open_random_tower()}>
       <Icon name={icons.dices}/><span class="wide-only">"Random tower"</span>
     </button>
     <button class="ghost small" aria-label="How to play" on.click={keys.show_help(true)}>
@@ -33,7 +34,7 @@ view FloorButton(number: Int, name: Str) {
   live stars = desk.stars_won(number)
 
   <a
-    href="?case={number}"
+    href={address.of(number)}
     data-tip={name}
     aria-label={if @stars is some(count) { "{name}, solved with {count} of 3 stars" } else { name }}
     aria-current={if desk.case.number == number { "page" }}

@@ -1,10 +1,10 @@
 // Sends the theory to the inspector, and shows what comes back.
 import icons { Icon }
-import router
 import widgets/dialog
 import ../rules/policy { Question }
 import ../rules/prediction { Prediction }
 import ../rules/verdict { Rejection, Reply }
+import ../state/address
 import ../state/desk
 import ../state/playback
 import ../state/staging
@@ -131,7 +131,7 @@ view Solved(on.close, on.leave) {
     // With these a link opens somewhere else, and this page stays as it is.
     if click.ctrl or click.meta or click.shift or click.alt { return }
     click.prevent_default()
-    router.push("?case={number}")
+    address.open(number)
     on.leave()
   }
 
@@ -156,7 +156,12 @@ view Solved(on.close, on.leave) {
     <footer>
       <button on.click={on.close()}>"Stay here"</button>
       if desk.next_story is some(number) {
-        <a class="button primary" href="?case={number}" autofocus on.click={follow(event, number)}>
+        <a
+          class="button primary"
+          href={address.of(number)}
+          autofocus
+          on.click={follow(event, number)}
+        >
           "Next building"
         </a>
       } else {
@@ -164,7 +169,7 @@ view Solved(on.close, on.leave) {
           class="primary"
           autofocus
           on.click={
-            desk.open_random_tower()
+            address.open_random_tower()
             on.leave()
           }
         >
