@@ -41,16 +41,6 @@ pub fn stars_won(number: Int) -> Int? {
   if kept.is_solved { kept.stars() } else { none }
 }
 
-// The next story that isn't solved yet, going round to the first if need be.
-pub live next_story: Int? = {
-  unsolved = cases.stories.map(story => Int(story.number)).filter(it => stars_won(it) is none)
-  if unsolved.first_where(it => it > @case.number) is some(later) {
-    later
-  } else {
-    unsolved.first()
-  }
-}
-
 pub fn start_over() {
   change(it => it = copy @fresh)
   staging.forget()
