@@ -15,7 +15,7 @@ def check_suggestions(tab):
         tab.on("[aria-label='Suggest an experiment']", "click()")
         tab.run("new Promise(requestAnimationFrame)")
         seconds = time.monotonic() - start
-        assert tab.run("document.querySelector('.offer p').textContent").startswith("Staged")
+        assert tab.run("document.querySelector('.help-kind p').textContent").startswith("Staged")
         assert seconds < 1, f"the suggestion for question {question} took {seconds:.2f} s"
 
 

@@ -6,7 +6,7 @@ import ./state/desk
 import ./state/keys
 import ./views/board { Board }
 import ./views/briefing { Briefing }
-import ./views/help { Help }
+import ./views/how_to_play { HowToPlay }
 import ./views/masthead { Masthead }
 import ./views/notebook { Notebook }
 import ./views/passengers { Passengers }
@@ -31,7 +31,7 @@ view Page() {
       <Board key={desk.case.number}/>
       <Notebook/>
     </div>
-    if keys.shows_help { <Help on.close={keys.show_help(false)}/> }
+    if keys.shows_how_to_play { <HowToPlay on.close={keys.show_how_to_play(false)}/> }
     <dialog.ConfirmDialog/>
     <toasts.ToastList/>
     <tooltips.Tooltips/>

@@ -10,7 +10,7 @@ import ./rules/dossier { Dossier }
 import ./rules/policy { Card }
 import ./rules/schedule { Schedule, trip }
 import ./inspector { amber_goes_at_1, known }
-import ./views/offers { cross_out, has_price, suggest }
+import ./views/help_buttons { cross_out, has_price, suggest }
 
 with test_tabs
 

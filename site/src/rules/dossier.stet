@@ -2,7 +2,7 @@
 import json { Json }
 import ./cases { Case }
 import ./evidence { deduce }
-import ./hints
+import ./help
 import ./policy { Card, Policy, Question }
 import ./schedule { Schedule }
 import ./verdict { Reply, inspect, judge }
@@ -124,47 +124,47 @@ pub fn Dossier.stars(self) -> Int {
   max(1, 3 - @rejected.size - @help_taken.size)
 }
 
-pub fn Dossier.costs_a_star(self, help: Help) -> Bool {
-  not @is_solved and not @help_taken.has(help) and @stars() > 1
+pub fn Dossier.costs_a_star(self, kind: Help) -> Bool {
+  not @is_solved and not @help_taken.has(kind) and @stars() > 1
 }
 
 // Each kind of help costs one star, once, and counts as taken, unless the case is solved. The stars
 // fall just when the button said that they would.
-spec fn is_paid(before: Dossier, after: Dossier, help: Help) -> Bool {
-  is_free = before.is_solved or before.help_taken.has(help)
+spec fn is_paid(before: Dossier, after: Dossier, kind: Help) -> Bool {
+  is_free = before.is_solved or before.help_taken.has(kind)
   after.stars() == (if is_free { before.stars() } else { max(1, before.stars() - 1) })
-    and before.costs_a_star(help) == (after.stars() < before.stars())
-    and every kind: Help {
-      after.help_taken.has(kind)
-        == (before.help_taken.has(kind) or (kind == help and not before.is_solved))
+    and before.costs_a_star(kind) == (after.stars() < before.stars())
+    and every other: Help {
+      after.help_taken.has(other)
+        == (before.help_taken.has(other) or (other == kind and not before.is_solved))
     }
 }
 
-fn Dossier.pay_for(edit self, help: Help) {
-  if not @is_solved and not @help_taken.has(help) { @help_taken.push(help) }
+fn Dossier.pay_for(edit self, kind: Help) {
+  if not @is_solved and not @help_taken.has(kind) { @help_taken.push(kind) }
 }
 
 // Pays for a suggestion, unless the question is settled and there's none to give.
 pub fn Dossier.take_suggestion(edit self, case: Case, question: Question) -> Schedule? {
-  claim result == hints.suggestion(deduce(case, old @experiments).fitting, question)
+  claim result == help.suggestion(deduce(case, old @experiments).fitting, question)
   claim self == Dossier { ..old self, help_taken: @help_taken }
   claim if result is none { self == old self } else { is_paid(old self, self, :suggestions) }
 
-  suggested = try hints.suggestion(deduce(case, @experiments).fitting, question)
+  suggested = try help.suggestion(deduce(case, @experiments).fitting, question)
   @pay_for(:suggestions)
   suggested
 }
 
 // Pays to have a question's cards crossed out from now on, unless all of them are left.
 pub fn Dossier.cross_out(edit self, case: Case, question: Question) {
-  spec is_offered = hints.has_ruled_out_a_card(deduce(case, old @experiments).fitting, question)
+  spec has_any = help.has_ruled_out_a_card(deduce(case, old @experiments).fitting, question)
   claim self == Dossier { ..old self, help_taken: @help_taken, crossed_out: @crossed_out }
-  claim if is_offered { is_paid(old self, self, :crossings) } else { self == old self }
+  claim if has_any { is_paid(old self, self, :crossings) } else { self == old self }
   claim every other: Question {
-    @crossed_out.has(other) == (old @crossed_out.has(other) or (other == question and is_offered))
+    @crossed_out.has(other) == (old @crossed_out.has(other) or (other == question and has_any))
   }
 
-  if not hints.has_ruled_out_a_card(deduce(case, @experiments).fitting, question) { return }
+  if not help.has_ruled_out_a_card(deduce(case, @experiments).fitting, question) { return }
   @pay_for(:crossings)
   if not @crossed_out.has(question) { @crossed_out.push(question) }
 }

@@ -19,7 +19,8 @@ test "every story's opening gives something away, and leaves something for the p
   }
 }
 
-// These figures came from a separate program, written from the words of the cards and the help.
+// These figures came from a separate program, written from the words of the cards and "How to
+// play".
 fn counts_in(number: cases.CaseNumber) -> List<Size> {
   case = cases.numbered(number)
   counts_after(case, [

@@ -3,9 +3,9 @@ import json { Json }
 
 part copies
 
-pub table CarName | title: Str | other: CarName {
-  amber           | "Amber"    | :jade
-  jade            | "Jade"     | :amber
+pub table CarName | title: Str {
+  amber           | "Amber"
+  jade            | "Jade"
 }
 
 pub type Dispatch = closest | least_busy | take_turns | zones

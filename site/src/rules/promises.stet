@@ -4,14 +4,14 @@ part of dossier
 
 pub proof fn the_real_card_is_never_crossed_out(case: Case, dossier: Dossier, question: Question) {
   spec deduced = deduce(case, dossier.experiments)
-  claim hints.ruled_out_after(deduced.suspects_left, case.real.card(question)) is none
+  claim help.ruled_out_after(deduced.suspects_left, case.real.card(question)) is none
 }
 
 // Once crossed out, a card stays out, so the crossings are just the cards that aren't left.
 pub proof fn crossings_are_the_cards_that_are_not_left(case: Case, dossier: Dossier, card: Card) {
   spec deduced = deduce(case, dossier.experiments)
-  claim (hints.ruled_out_after(deduced.suspects_left, card) is none)
-    == hints.is_left(deduced.fitting, card)
+  claim (help.ruled_out_after(deduced.suspects_left, card) is none)
+    == help.is_left(deduced.fitting, card)
 }
 
 // No suggestion is made once it has been watched, and a question has five at most to give. There's
@@ -26,7 +26,7 @@ pub proof fn watching_a_suggestion_rules_a_policy_out(
   spec fitted = deduce(case, before.experiments).fitting
   spec fitting = deduce(case, after.experiments).fitting
 
-  require hints.suggestion(fitted, question) == suggested
+  require help.suggestion(fitted, question) == suggested
   require after.experiments == before.experiments + [suggested]
 
   claim 1 <= suggested.size() <= 3 and not before.experiments.has(suggested)

@@ -128,7 +128,7 @@ test "an experiment that parts in doors or passengers alone is passed over" {
     (Policy { dispatch: :least_busy, parking: :lobby }, [trip(0, 4, 5), trip(0, 4, 6)], 3),
   )
 
-  theory = Policy { ..real, favorite: real.favorite.other }
+  theory = Policy { ..real, favorite: if real.favorite == :amber { :jade } else { :amber } }
   expect try_schedule(real, theory, Schedule.of(trips))?.tick == tick
   expect named(real, theory, [trips]) is none
   expect named(real, theory, [trips, [trip(0, 4, 3)]]) == (2, 1)

@@ -3,7 +3,7 @@ import ../rules/building
 import ../rules/cases
 import ../rules/dossier { Dossier }
 import ../rules/evidence
-import ../rules/hints
+import ../rules/help
 import ../rules/policy { Card, Policy, Question }
 import ../rules/prediction { predict }
 import ../rules/schedule { Schedule }
@@ -73,7 +73,7 @@ pub fn cross_out(question: Question) { change(it => it.cross_out(@case, question
 // The experiment that ruled a card out, if the player has asked to be told.
 pub fn crossing(card: Card) -> Size? {
   if not @dossier.crossed_out.has(card.question()) { return none }
-  hints.ruled_out_after(@deduced.suspects_left, card)
+  help.ruled_out_after(@deduced.suspects_left, card)
 }
 
 // Changes the open case's newest dossier, which another tab may just have saved, and saves it.

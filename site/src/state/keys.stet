@@ -1,9 +1,9 @@
-// The keyboard's shortcuts. The help sheet lists the same commands that the keys run.
+// The keyboard's shortcuts. "How to play" lists the same commands that the keys run.
 import widgets/shortcuts { Command }
 import ./playback
 import ./staging
 
-pub type Shortcut = run | back | forward | finish | add | undo | redo | help
+pub type Shortcut = run | back | forward | finish | add | undo | redo | how_to_play
 
 pub const commands: List<Command<Shortcut>> = [
   Command { id: :run, label: "Run or pause", keys: "r" },
@@ -13,13 +13,13 @@ pub const commands: List<Command<Shortcut>> = [
   Command { id: :add, label: "Add a passenger", keys: "a" },
   Command { id: :undo, label: "Undo a change of passengers", keys: "mod+z" },
   Command { id: :redo, label: "Redo it", keys: "mod+shift+z" },
-  Command { id: :help, label: "How to play", keys: "?" },
+  Command { id: :how_to_play, label: "How to play", keys: "?" },
 ]
 
 var listener = shortcuts.Listener()
-pub var shows_help = false
+pub var shows_how_to_play = false
 
-pub fn show_help(is_shown: Bool) { @shows_help = is_shown }
+pub fn show_how_to_play(is_shown: Bool) { @shows_how_to_play = is_shown }
 
 pub fn press(key: KeyEvent) {
   // The only fields that take typing are the passengers', and no shortcut is a digit.
@@ -32,6 +32,6 @@ pub fn press(key: KeyEvent) {
     :add => staging.add_passenger()
     :undo => staging.go_back()
     :redo => staging.go_forward()
-    :help => show_help(true)
+    :how_to_play => show_how_to_play(true)
   }
 }

@@ -3,7 +3,7 @@ import ../helpers { staged, tick }
 
 with test_tabs
 
-test "the keys do what the help sheet says" {
+test "the keys do what How to play says" {
   tab = open_tab("/")
   for key in [".", ".", ".", ","] { tab.press(key) }
   expect tick(tab) == "Tick 2"
@@ -41,7 +41,7 @@ test "the keys still work after a passenger's floor has been typed" {
   expect tab.is_focused("Bea's floor")
 }
 
-test "each key in the help sheet does the same with the focus on any kind of control" {
+test "each key in How to play does the same with the focus on any kind of control" {
   set_time_limit(120s)
   control =
     each("Bea's tick", "Bea's floor", "Bea's destination", "Remove Bea", "Tick", "Jade first")

@@ -1,10 +1,10 @@
 // The theory: a tab for each question, and that question's cards to choose from.
 import icons { Icon }
 import widgets/tabs
-import ../rules/hints
+import ../rules/help
 import ../rules/policy { Card, Question, cards_for }
 import ../state/desk
-import ./offers { Offers }
+import ./help_buttons { HelpButtons }
 import ./submit { Submit }
 import ./wording { asking, face_of }
 
@@ -39,7 +39,7 @@ view Slot(question: Question) {
     class="slot"
     class.given={is_given(question)}
     class.unanswered={card_in_play(question) is none}
-    class.settled={not is_given(question) and hints.is_settled(desk.deduced.fitting, question)}
+    class.settled={not is_given(question) and help.is_settled(desk.deduced.fitting, question)}
   >
     <small>
       if is_given(question) { <Icon name={icons.lock}/> }
@@ -50,7 +50,7 @@ view Slot(question: Question) {
     </b>
     if not is_given(question) {
       <span class="left">
-        "{hints.cards_left(desk.deduced.fitting, question)} of {cards_for(question).size} left"
+        "{help.cards_left(desk.deduced.fitting, question)} of {cards_for(question).size} left"
       </span>
     }
   </span>
@@ -66,7 +66,7 @@ view Hand(question: Question) {
   if is_given(question) {
     <p class="tip">"This building admits to this habit, so it's already in your theory."</p>
   } else {
-    <Offers key={question} question={question}/>
+    <HelpButtons key={question} question={question}/>
     <details class="tip" key={question}>
       <summary>"How could I test this?"</summary>
       {asking(question).tip}

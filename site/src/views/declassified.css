@@ -1,4 +1,4 @@
-.score, .tally, .aid { text-align: center; }
+.score, .tally, .help-taken { text-align: center; }
 .score { font-size: 2rem; line-height: 1; }
 
 :global(.reply) dl { margin-top: 0.9rem; display: grid; grid-template-columns: 1fr; gap: 0; }

@@ -14,7 +14,7 @@ pub view Declassified(on.close, on.leave) {
       "{desk.case.name}, solved with {desk.dossier.rejected.size.with_noun("rejected theory", "rejected theories")}."
     </p>
     if help_named(desk.dossier.help_taken) is some(kinds) {
-      <p class="aid">"Help taken: {kinds}."</p>
+      <p class="help-taken">"Help taken: {kinds}."</p>
     }
     <dl>
       for question in Question.all {

@@ -23,7 +23,7 @@ pub view Masthead() {
     <button class="ghost small" aria-label="Random tower" on.click={address.open_random_tower()}>
       <Icon name={icons.dices}/><span class="wide-only">"Random tower"</span>
     </button>
-    <button class="ghost small" aria-label="How to play" on.click={keys.show_help(true)}>
+    <button class="ghost small" aria-label="How to play" on.click={keys.show_how_to_play(true)}>
       <Icon name={icons.circle_question_mark}/><span class="wide-only">"How to play"</span>
     </button>
   </header>

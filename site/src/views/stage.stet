@@ -2,7 +2,7 @@
 import icons { Icon }
 import ../state/desk
 import ../state/playback
-import ./help { Steps }
+import ./how_to_play { Steps }
 import ./legend { Legend, Symbol }
 import ./timeline { Timeline }
 import ./tower { EmptyTower, Tower }

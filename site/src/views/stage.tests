@@ -49,7 +49,7 @@ test "at the end, another card shows its whole replay at once" {
 }
 
 // A theory with one wrong card, and a schedule on which it parts from the real thing.
-data Parting {
+data SubtleTheory {
   case: CaseNumber,
   mistake: Card,
   trips: List<Trip>,
@@ -61,8 +61,8 @@ data Parting {
 
 // The differences that a judge could name, but that today's probes never need: the cars are on the
 // same floors, and only Jade's doors or the passengers give the theory away.
-const partings: List<Parting> = [
-  Parting {
+const subtle_theories: List<SubtleTheory> = [
+  SubtleTheory {
     case: 1,
     mistake: :favorite(:amber),
     trips: [trip(0, 1, 7), trip(0, 4, 2), trip(0, 6, 5)],
@@ -71,7 +71,7 @@ const partings: List<Parting> = [
     real: "Amber shut on 4, Jade open on 4, Bea in Amber, Cal in Jade, Dot out on 5",
     theory: "Amber shut on 4, Jade shut on 4, Bea in Amber, Cal waiting on 4, Dot out on 5",
   },
-  Parting {
+  SubtleTheory {
     case: 1767,
     mistake: :dispatch(:zones),
     trips: [trip(0, 4, 6), trip(0, 6, 5), trip(1, 7, 2)],
@@ -80,7 +80,7 @@ const partings: List<Parting> = [
     real: "Amber open on 6, Jade shut on 7, Bea out on 6, Cal out on 5, Dot waiting on 7",
     theory: "Amber open on 6, Jade open on 7, Bea out on 6, Cal out on 5, Dot in Jade",
   },
-  Parting {
+  SubtleTheory {
     case: 2,
     mistake: :favorite(:jade),
     trips: [trip(0, 2, 1), trip(0, 2, 6)],
@@ -89,7 +89,7 @@ const partings: List<Parting> = [
     real: "Amber open on 2, Jade shut on 5, Bea in Amber, Cal waiting on 2",
     theory: "Amber open on 2, Jade shut on 5, Bea waiting on 2, Cal in Amber",
   },
-  Parting {
+  SubtleTheory {
     case: 2,
     mistake: :favorite(:jade),
     trips: [trip(0, 6, 3), trip(0, 6, 4)],
@@ -98,7 +98,7 @@ const partings: List<Parting> = [
     real: "Amber shut on 3, Jade open on 6, Bea waiting on 6, Cal in Jade",
     theory: "Amber shut on 3, Jade open on 6, Bea in Jade, Cal waiting on 6",
   },
-  Parting {
+  SubtleTheory {
     case: 2,
     mistake: :favorite(:jade),
     trips: [trip(0, 4, 5), trip(0, 4, 6)],
@@ -111,17 +111,17 @@ const partings: List<Parting> = [
 
 test "a difference in doors or passengers alone is told, and shows in the towers" {
   set_time_limit(120s)
-  parting = partings[each(0..partings.size)]
-  theory = cases.numbered(parting.case).real.playing(parting.mistake)
-  tab = open_with_theory(parting.case, theory, trips: parting.trips)
-  tab.type("Tick", "{parting.tick - 1}")
+  subtle = subtle_theories[each(0..subtle_theories.size)]
+  theory = cases.numbered(subtle.case).real.playing(subtle.mistake)
+  tab = open_with_theory(subtle.case, theory, trips: subtle.trips)
+  tab.type("Tick", "{subtle.tick - 1}")
   expect picture(tab, "#real") == picture(tab, "#theory") and tab.count(css(".parting")) == 0
 
   tab.click("Forward one tick")
-  expect tab.texts(css(".comparison")) == ["They part at tick {parting.tick}. {parting.finding}"]
+  expect tab.texts(css(".comparison")) == ["They part at tick {subtle.tick}. {subtle.finding}"]
   expect tab.count(css(".parting")) == 1 and tab.count(css("#theory.parted")) == 1
-  expect picture(tab, "#real") == parting.real
-  expect picture(tab, "#theory") == parting.theory
+  expect picture(tab, "#real") == subtle.real
+  expect picture(tab, "#theory") == subtle.theory
 }
 
 test "a newcomer is told what to do, until they've run an experiment" {

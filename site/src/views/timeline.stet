@@ -36,7 +36,7 @@ pub view Timeline() {
       on.pointerleave={pointer.leave()}
     >
       <Grid columns={@columns}/>
-      if playback.seen_parting is some(parted) { <Parting tick={parted.tick}/> }
+      if playback.seen_parting is some(parted) { <PartingMark tick={parted.tick}/> }
       <text class="prompt" x={margin + 4} y="22">{prompt()}</text>
       <clipPath id="played">
         <rect
@@ -113,7 +113,7 @@ view Grid(columns: Int) {
   }
 }
 
-view Parting(tick: Size) {
+view PartingMark(tick: Size) {
   <rect
     class="parting"
     x={margin + tick * layout.tick_width}

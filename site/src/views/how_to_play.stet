@@ -13,8 +13,8 @@ pub view Steps() {
   </ol>
 }
 
-pub view Help(on.close) {
-  <dialog.Dialog class="help" aria-label="How to play" on.close={on.close()}>
+pub view HowToPlay(on.close) {
+  <dialog.Dialog class="how-to-play" aria-label="How to play" on.close={on.close()}>
     <h2 tabindex="-1" autofocus>"How to play"</h2>
     <Steps/>
     <p class="inspector">

@@ -1,20 +1,20 @@
 // The help that a stuck player can ask for, under a hidden question's cards.
 import icons { Icon }
 import ../rules/dossier { Help }
-import ../rules/hints
+import ../rules/help
 import ../rules/policy { Question, cards_for }
 import ../rules/schedule { Schedule }
 import ../state/desk
 import ../state/staging
 import ./stage
 
-pub view Offers(question: Question) {
-  <div class="offers"><Suggest question={question}/><CrossOut question={question}/></div>
+pub view HelpButtons(question: Question) {
+  <div class="help"><Suggest question={question}/><CrossOut question={question}/></div>
 }
 
 view Suggest(question: Question) {
   var suggested: Schedule? = none
-  live is_settled = hints.is_settled(desk.deduced.fitting, question)
+  live is_settled = help.is_settled(desk.deduced.fitting, question)
 
   fn suggest() {
     schedule = desk.take_suggestion(question) else return
@@ -23,8 +23,8 @@ view Suggest(question: Question) {
     stage.bring_into_view()
   }
 
-  <Offer
-    help={:suggestions}
+  <HelpButton
+    kind={:suggestions}
     label="Suggest an experiment"
     icon={icons.lightbulb}
     is_disabled={@is_settled}
@@ -37,15 +37,15 @@ view Suggest(question: Question) {
     } else {
       "Stages a test of this question, in place of your passengers."
     }
-  </Offer>
+  </HelpButton>
 }
 
 view CrossOut(question: Question) {
   live crossed = cards_for(question).count(card => desk.crossing(card) is not none)
-  live are_all_left = not hints.has_ruled_out_a_card(desk.deduced.fitting, question)
+  live are_all_left = not help.has_ruled_out_a_card(desk.deduced.fitting, question)
 
-  <Offer
-    help={:crossings}
+  <HelpButton
+    kind={:crossings}
     label="Cross out cards"
     icon={icons.strikethrough}
     is_disabled={@are_all_left}
@@ -58,33 +58,33 @@ view CrossOut(question: Question) {
     } else {
       "Shows which of these cards your notebook has ruled out."
     }
-  </Offer>
+  </HelpButton>
 }
 
 // A key can settle the question while this has the focus, which `disabled` would then drop.
-view Offer(
-  help: Help,
+view HelpButton(
+  kind: Help,
   label: Str,
   icon: icons.Drawing,
   is_disabled: Bool,
   children: view(),
   on.take,
 ) {
-  live has_price = not is_disabled and desk.dossier.costs_a_star(help)
+  live has_price = not is_disabled and desk.dossier.costs_a_star(kind)
 
-  <div class="offer">
+  <div class="help-kind">
     <button
       class="small"
       aria-label={label}
-      aria-describedby="price-{help.name} note-{help.name}"
+      aria-describedby="price-{kind.name} note-{kind.name}"
       aria-disabled={is_disabled}
       on.click={if not is_disabled { on.take() }}
     >
       <Icon name={icon}/>{label}
       if @has_price {
-        <span id="price-{help.name}" class="price">"Costs a star"</span>
+        <span id="price-{kind.name}" class="price">"Costs a star"</span>
       }
     </button>
-    <p id="note-{help.name}" role="status">children()</p>
+    <p id="note-{kind.name}" role="status">children()</p>
   </div>
 }

@@ -31,7 +31,7 @@ fn crossings(tab: BrowserTab, question: Str) -> List<Text> {
 // The stars in "Declassified", and what it says of help.
 fn declassified(tab: BrowserTab) -> (Text, List<Text>) {
   score = tab.attribute(css("dialog .stars"), "aria-label") else panic("the stars have no label")
-  (score, tab.texts(css("dialog .aid")))
+  (score, tab.texts(css("dialog .help-taken")))
 }
 
 test "each hidden question says how many of its cards are left, for free" {
@@ -185,7 +185,7 @@ test "a crossed-out card tells a screen reader why, and can still be chosen and 
   open_question(tab, "Waiting")
   tab.press_in(cross_out, "enter")
   expect tab.is_focused(cross_out)
-  expect tab.texts(css(".offer [role=status]"))[1]
+  expect tab.texts(css(".help-kind [role=status]"))[1]
     == "3 cards are crossed out. The crossings follow your notebook."
   expect tab.attribute("The lobby", "aria-description")
     == "Ruled out after experiment 1. It goes home to floor 1."
