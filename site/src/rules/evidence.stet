@@ -26,6 +26,9 @@ pub type Deductions {
 }
 
 pub fn deduce(case: Case, experiments: [Schedule]) -> Deductions {
+  claim result.fitting
+    == case.suspects().filter(suspect => fits_all(case.real, suspect, experiments))
+
   rounds = suspects_left(case.real, case.suspects(), experiments)
   Deductions { fitting: copy rounds[experiments.size], suspects_left: rounds }
 }
