@@ -1,11 +1,48 @@
 // The game as a whole, played through the page.
-import test_tabs { css, open_tab }
-import ./helpers { choose, run_experiment, stage_trips, suspects, tick }
+import test_tabs { css, open_tab, wait }
+import ./helpers {
+  choose, hotel_opening, run_experiment, stage_trips, staged, stars, suspects, tick,
+}
 import ./rules/cases
 import ./rules/schedule { trip }
 import ./views/wording { asking, face_of }
 
 with test_tabs
+
+test "README.md's example solves building 1, and the page says what it quotes" {
+  set_time_limit(120s)
+  tab = open_tab("/")
+  expect tab.texts(css("h1")) == ["The Marlowe Hotel"] and staged(tab) == hotel_opening
+  expect suspects(tab) == "8 of 8 policies fit what you've seen"
+
+  tab.click("Run")
+  wait(10s)
+  expect tick(tab) == "Tick 18" and tab.texts(css("#real .dial-number")) == ["4", "4"]
+  expect tab.is_visible("Experiment 1") and tab.texts(css(".yield")) == ["Ruled out 6"]
+  expect suspects(tab) == "2 of 8 policies fit what you've seen"
+
+  choose(tab, "Waiting", "The middle")
+  expect tab.is_visible("Choose 1 more card below, and your theory will run here.")
+
+  for step in ["Clear", "Add a passenger"] { tab.click(step) }
+  tab.type("Bea's floor", "4")
+  tab.press(".")
+  expect tab.texts(css(".commentary span")) == ["Jade sinks to 5."]
+  tab.press("e")
+  expect suspects(tab) == "1 of 8 policies fits what you've seen"
+
+  choose(tab, "Tied cars", "Amber first")
+  expect tab.texts(css(".comparison"))
+    == ["They part at tick 1. Amber is shut on 2, but your theory has it shut on 3."]
+  tab.click("Jade first")
+  expect tab.texts(css(".comparison")) == ["Your theory matches on this schedule."]
+
+  tab.click("Submit theory")
+  expect tab.has_text(css("dialog"), "Declassified") and stars(tab) == "3 of 3 stars"
+  expect tab.texts(css(".tally")) == ["The Marlowe Hotel, solved with 0 rejected theories."]
+  tab.click("Next building")
+  expect tab.texts(css("h1")) == ["Pell & Daughters"]
+}
 
 test "a call in the tick when a car empties comes too soon for it to forget its direction" {
   (called, amber) = each((3, "Amber rises to 4."), (4, "Amber opens on 2."))
